@@ -1,0 +1,21 @@
+# Notes
+
+## Open questions
+- **Whose pools?** SPEC.md speaks of simulated pools and gives no format, so the format is this
+  program's own (src/block.stet). It doesn't read Linux's dm-thin metadata.
+- **What is "an older generation"?** A tree is copied on write, so a node that was written long ago
+  may still be the current one. Here a mapping is doubtful unless the surviving blocks show that its
+  node was still in use at the pool's last commit. Its age alone doesn't make it doubtful.
+- **Should a doubtful mapping be live in the new metadata?** It's restored, with a mark. Its chunk
+  may have been given to another volume by a commit that left no trace, so it can show that
+  volume's data. The crew has to decide before they let anyone read those ranges.
+
+## Rules that must always hold
+1. The damaged original is never modified.
+2. No mapping is invented: each one that's restored is in a surviving node.
+3. What's reported as recovered or empty is exactly what the pool held at its last commit. Anything
+   that may be from an older generation is marked as doubtful.
+4. Every logical range of every volume is reported once, as recovered, empty, doubtful or lost.
+5. No chunk ends up with two owners, unless they share it through a snapshot, and its reference
+   count is the number of mappings to it.
+6. New metadata never appears half written, or without its list of losses.
