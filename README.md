@@ -1,0 +1,3 @@
+# thinmend
+
+Rebuilds a simulated thin pool's damaged address maps from the tree nodes that survive.
