@@ -1,0 +1,92 @@
+// Reads and writes a file of metadata, a block at a time.
+
+import file_changes
+import io
+import system
+import ./block { Block, Body, Commit, Pointer, Superblock, block_size }
+
+const blocks_per_read = 64
+
+// A file of metadata, which is open only for reading.
+pub type Image { file: io.File }
+
+pub fn open(path: Path) -> Image { Image { file: io.open(path) } }
+
+pub fn Image.error(self, reason: system.FsError) -> io.Error { @file.error(reason) }
+
+// Returns none if the block is damaged, or is past the end of the file.
+pub fn Image.read(self, number: u32) -> Block? {
+  var bytes = [u8(0); block_size]
+  size = @file.read_at(Int(number) * block_size, edit bytes)
+  block.decode(number, bytes[..size])
+}
+
+// Passes on each block's number and bytes, in order. The last is short if the file was cut off.
+pub fn Image.each_block<E>(self, visit: fn(u32, [u8]) fails E | io.Error) {
+  var buffer = List.filled(blocks_per_read * block_size, u8(0)), next = 0
+  loop {
+    size = @file.read_at(next * block_size, edit buffer)
+    for bytes in buffer[..size].chunks(block_size) {
+      visit(u32.of(next) else fail @error(:too_large), bytes)
+      next += 1
+    }
+
+    if size < buffer.size { return }
+  }
+}
+
+// Metadata that's being written. It keeps blocks free for the superblock and the labels.
+pub type Draft { writer: file_changes.Writer, counts_from: u32 = 0, counts_to: u32 = 0 }
+
+// The last commit that a draft holds, and the root of each volume's tree.
+pub data Head { commit: Commit, roots: List<Pointer> }
+
+// Saves the metadata that `fill` writes. The file appears whole or not at all.
+pub fn save<E>(path: Path, fill: fn(edit Draft) -> Head fails E | io.Error) {
+  file_changes.save_by_writer(path, (edit writer) => {
+    var draft = Draft { writer: writer.take() }
+    head = fill(edit draft)
+    draft.finish(head)
+    writer = take draft.writer
+  })
+}
+
+// Adds a block at the end, and returns its number.
+pub fn Draft.append(edit self, commit: Commit, body: Body) -> u32 {
+  while @end() == 0 or block.is_label_block(@end()) { @writer.add([u8(0); block_size]) }
+  number = @end()
+  @writer.add(block.encode(number, commit, body))
+  number
+}
+
+pub fn Draft.overwrite(edit self, number: u32, commit: Commit, body: Body) {
+  @writer.rewrite(Int(number) * block_size, block.encode(number, commit, body))
+}
+
+// Adds the reference counts of some consecutive chunks. The superblock names one run of blocks, so
+// no node may be appended between two calls.
+pub fn Draft.append_counts(edit self, commit: Commit, first_chunk: u32, counts: [u16]) {
+  for at in 0..counts.size by block.counts_per_block {
+    part = counts[at..].first_items(block.counts_per_block)
+    if part.all(count => count == 0) { continue }
+    number = @append(commit, :counts(first_chunk + u32(at), part))
+    if @counts_from == 0 { @counts_from = number }
+    @counts_to = @end()
+  }
+}
+
+fn Draft.end(self) -> u32 {
+  u32.of(@writer.position() / block_size)
+    else fail io.Error { path: @writer.name, reason: :too_large }
+}
+
+fn Draft.finish(edit self, head: Head) {
+  var label = 1
+  while label < @end() {
+    @overwrite(u32(label), head.commit, :label)
+    label *= 4
+  }
+
+  superblock = Superblock { roots: head.roots, counts_from: @counts_from, counts_to: @counts_to }
+  @overwrite(0, head.commit, :superblock(superblock))
+}

@@ -1,0 +1,62 @@
+import system { FakeDisk }
+import ./block { Geometry, Place }
+
+with Fs, Disk, FileInfo, FileControl = FakeDisk.new()
+
+const commit = Commit {
+  geometry: Geometry { id: 7, chunk_count: 9000, volume_size: 50 },
+  generation: 1,
+  volume_count: 1,
+  clock: 1,
+}
+
+fn empty_leaf() -> Body {
+  :leaf(Place { volume: 0, level: 0, low: 0, high: 50, tally: 50 }, [])
+}
+
+fn head_at(root: u32) -> Head {
+  Head { commit, roots: [Pointer { block: root, generation: 1 }] }
+}
+
+test "nodes go around the superblock and the labels, and every block reads back" {
+  var numbers = List<u32>()
+  save("pool", (edit draft) => {
+    for _ in 0..70 { numbers.push(draft.append(commit, empty_leaf())) }
+    head_at(2)
+  })
+
+  expect numbers[..4] == [2, 3, 5, 6]
+  var labels = List<u32>(), blocks = 0
+  open("pool").each_block((number, bytes) => {
+    found = block.decode(number, bytes) else panic("block {number} is damaged")
+    if found.body is :label { labels.push(number) }
+    blocks += 1
+  })
+
+  expect labels == [1, 4, 16, 64] and blocks == 75
+  expect open("pool").read(74) == Block { commit, body: empty_leaf() }
+  expect open("pool").read(75) is none
+}
+
+test "counts that are all zero take no block" {
+  var counts = List.filled(9000, u16(0))
+  counts[5] = 1
+  counts[8999] = 2
+  save("pool", (edit draft) => {
+    root = draft.append(commit, empty_leaf())
+    draft.append_counts(commit, 0, counts)
+    head_at(root)
+  })
+
+  pool = open("pool")
+  expect pool.read(0)?.body is some(:superblock(Superblock { counts_from: 3, counts_to: 6, .. }))
+  expect pool.read(3)?.body == Body.counts(0, counts[..2016])
+  expect pool.read(5)?.body == Body.counts(8064, counts[8064..])
+}
+
+test "the stub of a last block is passed on" {
+  Fs.files["pool"] = List.filled(block_size + 10, u8(0))
+  var sizes = List<Int>()
+  open("pool").each_block((_, bytes) => sizes.push(bytes.size))
+  expect sizes == [block_size, 10]
+}
