@@ -1,0 +1,45 @@
+// These tests run the real main on a simulated machine.
+
+import server/scenarios { CommandResult, read_file_bytes, run_command, write_file }
+
+const small_pool = "--size 100 --chunks 400 --generations 6 --requests 2 --fanout 8"
+
+fn with_tool(scene: fn()) { scenarios.run(main, autostart: false, scene) }
+
+fn succeed(arguments: Str) -> Text {
+  ran = run_command(arguments)
+  expect ran.exit_code == 0 and ran.stderr == ""
+  ran.stdout
+}
+
+fn refusal(message: Str) -> CommandResult {
+  CommandResult { exit_code: 2, stderr: "thinmend: {message}\n" }
+}
+
+test "generate makes the same pool from the same seed" with scenarios {
+  with_tool(() => {
+    expect succeed("generate -o a {small_pool}") == "Made a pool of 4 volumes, at generation 6.\n"
+    _ = succeed("generate -o b {small_pool}")
+    _ = succeed("generate -o c {small_pool} --seed 2")
+    expect read_file_bytes("a") == read_file_bytes("b")
+    expect read_file_bytes("a") != read_file_bytes("c")
+  })
+}
+
+test "generate says when the pool filled up" with scenarios {
+  with_tool(() => {
+    printed = succeed("generate -o a --volumes 1 --size 10 --chunks 7 --fill 100 --generations 1")
+    expect printed.ends_with("It ran out of chunks, and refused 3 writes.\n")
+  })
+}
+
+test "generate refuses a file that exists, and a pool that can't be" with scenarios {
+  with_tool(() => {
+    write_file("a", "precious")
+    expect run_command("generate -o a {small_pool}") == refusal(`"a": it already exists`)
+    expect read_file_bytes("a") == "precious".bytes
+    for options in ["--volumes 504", "--volumes 0", "--size 0", "--fanout 1", "--fill 101"] {
+      expect run_command("generate -o b {options}").exit_code == 2
+    }
+  })
+}
