@@ -3,11 +3,15 @@
 import cli
 import io
 import ./image
+import ./inspect { Fault }
 import ./simulation { Workload }
 
 // Rebuilds a thin pool's damaged address maps, and says which ranges remain uncertain.
 type Command =
   | generate(Output, Workload)  // simulate a pool, and save its metadata
+  // test a pool's trees and reference counts, and exit with 1 if they're damaged
+  | check(pool: cli.File)
+  | show(pool: cli.File)  // print a healthy or repaired pool's maps
 
 data Output {
   out: cli.File,  // the file to make, which mustn't exist
@@ -36,13 +40,33 @@ fn generate(out: Path, workload: Workload) -> u8 {
   0
 }
 
+fn check(path: Path) -> u8 {
+  pool = inspect.mount(image.open(path))
+  mappings = pool.check().with_noun("mapping", "mappings")
+  Console.print("The pool is consistent, with {mappings} at generation {pool.commit.generation}.")
+  0
+}
+
+fn show(path: Path) -> u8 {
+  pool = inspect.mount(image.open(path))
+  io.with_stdout(add => pool.show(add))
+  0
+}
+
 fn run(command: Command) -> u8 {
   match command {
     :generate(output, workload) => generate(output.out.path(), workload)
+    :check(pool) => check(pool.path())
+    :show(pool) => show(pool.path())
   }
 }
 
 fn main() -> u8 {
   command = cli.read<Command>("thinmend") catch e { return cli.report(e) }
-  run(command) catch e { io.report(2, "thinmend: {e}") }
+  run(command) catch e {
+    match e {
+      Fault(fault) => io.report(1, "thinmend: {fault}")
+      io.Error(failure) => io.report(2, "thinmend: {failure}")
+    }
+  }
 }

@@ -43,3 +43,29 @@ test "generate refuses a file that exists, and a pool that can't be" with scenar
     }
   })
 }
+
+test "a generated pool passes its check" (seed: u8) with scenarios {
+  with_tool(() => {
+    _ = succeed("generate -o a {small_pool} --seed {seed}")
+    expect succeed("check a").starts_with("The pool is consistent")
+  })
+}
+
+test "show prints a pool's maps" with scenarios {
+  with_tool(() => {
+    _ = succeed("generate -o a --volumes 1 --size 10 --fill 100 --generations 1")
+    expect succeed("check a") == "The pool is consistent, with 20 mappings at generation 1.\n"
+    expect succeed("show a")
+      == "# volume first last status chunk born\n0 0 9 mapped 0 1\n1 0 9 mapped 0 1\n"
+  })
+}
+
+test "a damaged pool is told apart from a missing one" with scenarios {
+  command = each("check", "show")
+  with_tool(() => {
+    write_file("a", "not a pool")
+    expect run_command("{command} a")
+      == CommandResult { exit_code: 1, stderr: "thinmend: the superblock is damaged\n" }
+    expect run_command("{command} b") == refusal(`"b": no such file or folder`)
+  })
+}

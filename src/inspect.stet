@@ -1,0 +1,174 @@
+// Reads a pool as its driver would, from the superblock down. It shares only the format with the
+// repair, so it can judge what a repair wrote.
+
+import io
+import ./block { Block, Commit, Mapping, Place, Pointer, Span, Superblock }
+import ./image { Image }
+
+pub type Fault =
+  | no_superblock
+  | bad_node(u32)
+  | bad_tally(Int)
+  | bad_clock
+  | bad_counts(u32)
+  | wrong_count(Int)
+  | rival_claims(u32)
+
+pub Fault is Shown {
+  fn text(self) -> LogLine {
+    match self {
+      :no_superblock => "the superblock is damaged"
+      :bad_node(number) => "block {number} isn't the node that its parent names"
+      :bad_tally(volume) => "the leaves of volume {volume} don't add up to its tally"
+      :bad_clock => "the volumes' generations don't add up to the pool's clock"
+      :bad_counts(number) => "block {number} should hold reference counts, and doesn't"
+      :wrong_count(chunk) => "chunk {chunk} has the wrong reference count"
+      :rival_claims(chunk) => "chunk {chunk} has two owners"
+    }
+  }
+}
+
+pub type Pool { file: Image, pub readonly commit: Commit, superblock: Superblock }
+
+pub fn mount(take file: Image) -> Pool {
+  some(Block { commit, body: :superblock(superblock) }) = file.read(0) else fail Fault.no_superblock
+  if superblock.roots.sum(root => Int(root.generation)) != i128(commit.clock) {
+    fail Fault.bad_clock
+  }
+
+  Pool { file, commit, superblock }
+}
+
+// Passes on the spans of a volume that aren't empty, in order.
+pub fn Pool.each_span<E>(self, volume: Size, visit: fn(Span) fails E | Fault | io.Error) {
+  root = @superblock.roots[volume]
+  some(:branch(found, _) | :leaf(found, _)) =
+    @file.read(root.block)?.body else fail Fault.bad_node(root.block)
+  place = Place { ..found, volume: u16(volume), low: 0, high: @commit.geometry.volume_size }
+  if @walk(root, place, visit) != found.tally { fail Fault.bad_tally(volume) }
+}
+
+// Returns the part of the volume's tally that's below this node.
+fn Pool.walk<E>(
+  self,
+  pointer: Pointer,
+  expected: Place,
+  visit: fn(Span) fails E | Fault | io.Error,
+) -> u64 fails E | Fault | io.Error {
+  node = @file.read(pointer.block) else fail Fault.bad_node(pointer.block)
+  is_named =
+    node.commit.geometry == @commit.geometry and node.commit.generation == pointer.generation
+  match node.body {
+    :leaf(place, spans) if is_named and is_same_place(place, expected) => {
+      for span in spans { visit(span) }
+      u64(place.high - place.low) * u64(pointer.generation)
+    }
+    :branch(place, children) if is_named and is_same_place(place, expected) => {
+      var tally = u64(0)
+      for i, child in children {
+        high = block.child_high(place, children, i)
+        tally += @walk(
+          child.pointer,
+          Place { ..place, level: place.level - 1, low: child.low, high },
+          visit,
+        )
+      }
+
+      tally
+    }
+    else => fail Fault.bad_node(pointer.block)
+  }
+}
+
+// A node keeps the tally of the commit that wrote it, so that may differ from its parent's.
+fn is_same_place(a: Place, b: Place) -> Bool { Place { ..a, tally: b.tally } == b }
+
+// Lists the spans that aren't empty. Addresses that map to consecutive chunks share a line.
+pub fn Pool.show(self, add: fn([u8]) fails io.Error) {
+  add("# volume first last status chunk born\n")
+  for volume in 0..Int(@commit.volume_count) {
+    var run: Span? = none
+    @each_span(volume, span => {
+      if edit run is some(open) and continues(open, span) {
+        open.end = span.end
+      } else if replace(edit run, span) is some(ended) {
+        add(run_line(volume, ended))
+      }
+    })
+
+    if run is some(ended) { add(run_line(volume, ended)) }
+  }
+}
+
+fn continues(run: Span, next: Span) -> Bool {
+  if next.start != run.end or next.status != run.status { return false }
+  match (run.mapping, next.mapping) {
+    (some(first), some(mapping)) =>
+      mapping.born == first.born and mapping.chunk == Int(first.chunk) + (run.end - run.start)
+    (none, none) => true
+    else => false
+  }
+}
+
+// Outside a repair's report, a mapping with no doubt on it is just "mapped".
+fn run_line(volume: Int, run: Span) -> Text {
+  status = if run.status is :recovered { "mapped" } else { run.status.name }
+  target = if run.mapping is some(mapping) { "{mapping.chunk} {mapping.born}" } else { "- -" }
+  "{volume} {run.start} {run.end - 1} {status} {target}\n"
+}
+
+// The mappings to one chunk. Those of a volume and its snapshots agree on the address and the
+// birth.
+type Usage { address: u32 = 0, born: u32 = 0, count: u16 = 0 }
+
+const page_size = 1024
+
+// Only the stretches of the pool that are in use take any memory.
+type Usages { pages: Map<Int, List<Usage>> = Map() }
+
+fn Usages.note(edit self, address: u32, mapping: Mapping) {
+  edit page =
+    @pages.get_or_insert_by(mapping.chunk / page_size, () => List.filled(page_size, Usage {}))
+  edit usage = page[mapping.chunk % page_size]
+  if usage.count > 0 and (usage.address != address or usage.born != mapping.born) {
+    fail Fault.rival_claims(mapping.chunk)
+  }
+
+  usage = Usage { address, born: mapping.born, count: usage.count + 1 }
+}
+
+// Returns a chunk's count, and leaves 0 in its place.
+fn Usages.take_count(edit self, chunk: Int) -> u16 {
+  edit page = @pages.get(chunk / page_size) else return 0
+  replace(edit page[chunk % page_size].count, 0)
+}
+
+// Fails unless every tree is whole, no chunk has two owners and every reference count is right.
+// Returns the number of mappings.
+pub fn Pool.check(self) -> Int {
+  var usages = Usages {}, mappings = 0
+  for volume in 0..Int(@commit.volume_count) {
+    @each_span(volume, span => if span.mapping is some(mapping) {
+      usages.note(span.start, mapping)
+      mappings += 1
+    })
+  }
+
+  for number in @superblock.counts_from..@superblock.counts_to {
+    if block.is_label_block(number) { continue }
+    found = @file.read(number) else fail Fault.bad_counts(number)
+    :counts(first_chunk, counts) = found.body else fail Fault.bad_counts(number)
+    if found.commit != @commit { fail Fault.bad_counts(number) }
+    for i, count in counts {
+      if usages.take_count(i + first_chunk) != count { fail Fault.wrong_count(i + first_chunk) }
+    }
+  }
+
+  for index, page in usages.pages {
+    if page.find_where(usage => usage.count > 0) is some(i) {
+      fail Fault.wrong_count(index * page_size + i)
+    }
+  }
+
+  mappings
+}
