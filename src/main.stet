@@ -2,13 +2,15 @@
 
 import cli
 import io
+import ./damage { Damage, NoSuchBlock }
 import ./image
 import ./inspect { Fault }
 import ./simulation { Workload }
 
 // Rebuilds a thin pool's damaged address maps, and says which ranges remain uncertain.
 type Command =
-  | generate(Output, Workload)  // simulate a pool, and save its metadata
+  | generate(Output, Workload)              // simulate a pool, and save its metadata
+  | damage(pool: cli.File, Output, Damage)  // save a damaged copy of a pool's metadata
   // test a pool's trees and reference counts, and exit with 1 if they're damaged
   | check(pool: cli.File)
   | show(pool: cli.File)  // print a healthy or repaired pool's maps
@@ -40,6 +42,17 @@ fn generate(out: Path, workload: Workload) -> u8 {
   0
 }
 
+fn save_damaged(path: Path, out: Path, order: Damage) -> u8 {
+  pool = image.open(path)
+  refuse_existing(out)
+  var toll = damage.Toll { blocks: 0, destroyed: 0 }
+  io.save_with(out, add => { toll = damage.damage(pool, order, add) })
+  Console.print(
+    "Destroyed {toll.destroyed.with_commas()} of {toll.blocks.with_noun("block", "blocks")}."
+  )
+  0
+}
+
 fn check(path: Path) -> u8 {
   pool = inspect.mount(image.open(path))
   mappings = pool.check().with_noun("mapping", "mappings")
@@ -56,6 +69,7 @@ fn show(path: Path) -> u8 {
 fn run(command: Command) -> u8 {
   match command {
     :generate(output, workload) => generate(output.out.path(), workload)
+    :damage(pool, output, order) => save_damaged(pool.path(), output.out.path(), order)
     :check(pool) => check(pool.path())
     :show(pool) => show(pool.path())
   }
@@ -66,6 +80,7 @@ fn main() -> u8 {
   run(command) catch e {
     match e {
       Fault(fault) => io.report(1, "thinmend: {fault}")
+      NoSuchBlock(missing) => io.report(2, "thinmend: {missing}")
       io.Error(failure) => io.report(2, "thinmend: {failure}")
     }
   }

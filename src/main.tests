@@ -69,3 +69,32 @@ test "a damaged pool is told apart from a missing one" with scenarios {
     expect run_command("{command} b") == refusal(`"b": no such file or folder`)
   })
 }
+
+// The numbers of the blocks in which two files of the same size differ.
+fn differing_blocks(first: Str, second: Str) -> List<Int> {
+  a = read_file_bytes(first) else panic("no {first}")
+  b = read_file_bytes(second) else panic("no {second}")
+  expect a.size == b.size
+  numbers = List.filled_by(a.size / 4096, i => i)
+  numbers.filter(i => a[i * 4096..(i + 1) * 4096] != b[i * 4096..(i + 1) * 4096])
+}
+
+test "damage destroys what it's told to, in a copy" with scenarios {
+  with_tool(() => {
+    // Blocks 2 and 3 are the two volumes' only nodes, and 5 has the counts.
+    _ = succeed("generate -o a --volumes 1 --size 10 --fill 100 --generations 1")
+    expect succeed("damage a -o b") == "Destroyed 1 of 6 blocks.\n"
+    expect differing_blocks("a", "b") == [0]
+    _ = succeed("damage a -o c --roots --block 5")
+    expect differing_blocks("a", "c") == [0, 2, 3, 5]
+    _ = succeed("damage a -o d --percent 100 --keep-superblock")
+    expect differing_blocks("a", "d") == [1, 2, 3, 4, 5]
+
+    expect run_command("damage a -o a") == refusal(`"a": it already exists`)
+    expect run_command("damage a -o e --block 6") == refusal("the pool has no block 6")
+    expect run_command("damage a -o e --percent 101").exit_code == 2
+    expect run_command("damage b -o e --roots").exit_code == 1
+    expect read_file_bytes("e") is none
+    expect succeed("check a").starts_with("The pool is consistent")
+  })
+}
