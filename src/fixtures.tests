@@ -1,0 +1,46 @@
+// Helpers for tests that lay out a damaged pool by hand.
+
+import io
+import ./block { Block, Child, Commit, Geometry, Mapping, Place, Pointer, Span }
+import ./image { Image }
+
+pub const geometry = Geometry { id: 7, chunk_count: 100, volume_size: 30 }
+
+// A commit of a pool that has one volume, which it changed.
+pub fn commit_at(generation: u32) -> Commit {
+  Commit { geometry, generation, volume_count: 1, clock: generation }
+}
+
+pub fn mapped(address: u32, chunk: u32, born: u32) -> Span {
+  Span { start: address, end: address + 1, status: :recovered, mapping: Mapping { chunk, born } }
+}
+
+pub fn label(generation: u32) -> Block { Block { commit: commit_at(generation), body: :label } }
+
+pub fn leaf(generation: u32, low: u32, high: u32, spans: [Span] = [], tally: u64 = 0) -> Block {
+  place = Place { volume: 0, level: 0, low, high, tally }
+  Block { commit: commit_at(generation), body: :leaf(place, spans) }
+}
+
+// A parent of leaves that covers the volume. Each child is a block, a generation and a low end.
+pub fn branch(generation: u32, children: [(u32, u32, u32)], tally: u64 = 0) -> Block {
+  place = Place { volume: 0, level: 1, low: 0, high: geometry.volume_size, tally }
+  items = children.map(child => Child {
+    pointer: Pointer { block: child.0, generation: child.1 },
+    low: child.2,
+  })
+
+  Block { commit: commit_at(generation), body: :branch(place, items) }
+}
+
+// Saves these blocks as the file "pool", with zeros in between.
+pub fn lay_out(blocks: [(u32, Block)]) -> Image {
+  var bytes = List<u8>()
+  for (number, each) in blocks {
+    bytes.grow_to(Int(number) * block.block_size, 0)
+    bytes.extend(block.encode(number, each.commit, each.body))
+  }
+
+  io.save("pool", bytes)
+  image.open("pool")
+}
