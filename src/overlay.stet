@@ -1,0 +1,72 @@
+// Stacks nodes by generation, and finds which one shows at each address when seen from above.
+
+import ./survey { Sighting }
+
+// The addresses `low..high`, and the index of the newest node that describes them, if any does.
+pub data Stretch { low: u32, high: u32, top: Size? }
+
+// Cuts `0..size` into the longest stretches that have one newest node. Of two nodes of the same
+// generation, the one that's earlier in the list shows.
+pub fn newest(nodes: [Sighting], size: u32) -> List<Stretch> {
+  var by_low = List<Size>.filled_by(nodes.size, i => i)
+  by_low.sort_by_int(i => nodes[i].low)
+
+  // The heap has the nodes that start at or before `at`. Those that have ended leave it lazily.
+  var stretches = List<Stretch>(), started = Heap<Size>(), next: Size = 0, at = u32(0)
+  while at < size {
+    while next < by_low.size and nodes[by_low[next]].low <= at {
+      started.push(by_low[next], (a, b) => is_above(nodes, a, b))
+      next += 1
+    }
+
+    while started.peek() is some(i) and nodes[i].high <= at {
+      started.pop((a, b) => is_above(nodes, a, b))
+    }
+
+    top: Size? = started.peek()
+    var high = size
+    if next < by_low.size { high = min(high, nodes[by_low[next]].low) }
+    if top is some(i) { high = min(high, nodes[i].high) }
+    add_stretch(edit stretches, Stretch { low: at, high, top })
+    at = high
+  }
+
+  stretches
+}
+
+fn is_above(nodes: [Sighting], a: Size, b: Size) -> Bool {
+  nodes[a].generation > nodes[b].generation
+    or (nodes[a].generation == nodes[b].generation and a < b)
+}
+
+fn add_stretch(edit stretches: List<Stretch>, stretch: Stretch) {
+  if stretches.last() is some(last) and last.top == stretch.top {
+    stretches[stretches.size - 1].high = stretch.high
+  } else {
+    stretches.push(stretch)
+  }
+}
+
+// Says of each node whether it overlaps another of its own generation. One commit never writes two
+// such nodes, so there's no telling which of them is right.
+pub fn ties(nodes: [Sighting]) -> List<Bool> {
+  var order = List<Size>.filled_by(nodes.size, i => i)
+  order.sort_by(i => (nodes[i].generation, nodes[i].low))
+
+  var is_tied = List.filled(nodes.size, false)
+  var furthest: Size? = none  // Of this generation's nodes so far, the one that ends last.
+  for i in order {
+    if furthest is some(other) and nodes[other].generation == nodes[i].generation {
+      if nodes[i].low < nodes[other].high {
+        is_tied[i] = true
+        is_tied[other] = true
+      }
+
+      if nodes[i].high <= nodes[other].high { continue }
+    }
+
+    furthest = i
+  }
+
+  is_tied
+}
