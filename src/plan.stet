@@ -8,7 +8,7 @@
 //   only make the sum too low, so none was missed. This works even with no branch left.
 
 import bitset { BitSet }
-import ./block { Body, Child }
+import ./block { Body, Span }
 import ./image { Image }
 import ./overlay
 import ./survey { Remains, Sighting, Survey }
@@ -43,8 +43,13 @@ pub fn plan(file: Image, survey: Survey, volume: Size) -> List<Piece> {
   })
 }
 
+pub fn spans_of(file: Image, leaf: Sighting) -> List<Span> {
+  :leaf(_, spans) = take reread(file, leaf) else fail file.error(:changed)
+  spans
+}
+
 // Reads a node again. It fails if that's no longer what the scan saw.
-pub fn reread(file: Image, node: Sighting) -> Body {
+fn reread(file: Image, node: Sighting) -> Body {
   found = file.read(node.block) else fail file.error(:changed)
   :leaf(place, _) | :branch(place, _) = found.body else fail file.error(:changed)
   if (found.commit.generation, place.low, place.high) != (node.generation, node.low, node.high) {

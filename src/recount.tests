@@ -1,0 +1,55 @@
+import system { FakeDisk }
+import ./block { Block }
+import ./fixtures { branch, label, lay_out, leaf, mapped }
+import ./survey { Hints }
+
+with Fs, Disk, FileInfo, FileControl = FakeDisk.new()
+
+// Returns each chunk that's in use with its count, and the block and slot of each loser.
+fn settled(blocks: [(u32, Block)]) -> (List<(Int, Int)>, List<(Int, Int)>) {
+  file = lay_out(blocks)
+  found = survey.scan(file, Hints {})
+  plans = List.filled_by(found.volumes.size, volume => plan.plan(file, found, volume))
+  var used = List<(Int, Int)>()
+  losers = collect(file, found, plans, io.open_to_write("scratch")).settle((first, counts) => {
+    for i, count in counts {
+      if count > 0 { used.push((first + i, count)) }
+    }
+  })
+
+  (used, losers.tickets.list().map(each => (each / block.max_fanout, each % block.max_fanout)))
+}
+
+test "a stale mapping loses a chunk that has been reused" {
+  (used, losers) = settled([
+    (1, label(3)),
+    (2, leaf(1, 0, 10, [mapped(1, 40, 1), mapped(2, 99, 1)])),
+    (3, leaf(3, 10, 30, [mapped(15, 99, 3)])),
+    (5, branch(3, [(9, 2, 0), (3, 3, 10)])),
+  ])
+  expect used == [(40, 1), (99, 1)] and losers == [(2, 1)]
+}
+
+test "it loses it even if only another stale leaf shows that" {
+  (used, losers) = settled([
+    (1, label(4)),
+    (2, leaf(1, 0, 10, [mapped(1, 40, 1), mapped(2, 99, 1)])),
+    (3, leaf(3, 10, 30, [mapped(15, 99, 3)])),
+    (5, leaf(4, 10, 30)),
+  ])
+  expect used == [(40, 1)] and losers == [(2, 1)]
+}
+
+test "the hidden part of a leaf isn't counted" {
+  (used, losers) = settled([
+    (2, leaf(1, 0, 30, [mapped(9, 1, 1), mapped(10, 2, 1), mapped(19, 3, 1), mapped(20, 4, 1)])),
+    (3, leaf(2, 10, 20, [mapped(10, 2, 1)])),
+  ])
+  expect used == [(1, 1), (2, 1), (4, 1)] and losers == []
+}
+
+test "a spilled claim reads back" (chunk: u32, terms: Claim, leaf_block: u32, slot: u8) {
+  leaf_sighting = Sighting { block: leaf_block, generation: 1, low: 0, high: 1 }
+  filed = Filed { chunk, terms, ticket: ticket(leaf_sighting, slot) }
+  expect Filed.of(filed.record()) == filed
+}
