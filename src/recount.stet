@@ -15,6 +15,8 @@ import ./title { Claim, Role, Title }
 // The mappings that lost their chunks, each known by its leaf and its position there.
 pub type Losers { tickets: BitSet = BitSet.new() }
 
+pub fn Losers.new() -> Losers { Losers {} }
+
 pub fn Losers.has(self, leaf: Sighting, slot: Size) -> Bool { @tickets.has(ticket(leaf, slot)) }
 
 fn ticket(leaf: Sighting, slot: Size) -> Size { Int(leaf.block) * block.max_fanout + slot }
@@ -102,7 +104,7 @@ fn role_of(span: Span, leaf_role: Role) -> Role {
 // window that has any claims, in order.
 pub fn Claims.settle(take self, save_counts: fn(u32, [u16]) fails io.Error) -> Losers {
   window = 1 << @window_bits
-  var losers = Losers {}
+  var losers = Losers()
   var titles = List.filled(window, Title.new())
   var counts = List.filled(window, u16(0))
   for first in 0..Int(@chunk_count) by window {

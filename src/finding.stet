@@ -1,0 +1,72 @@
+// Decides what becomes of each address of a volume.
+
+import io
+import ./block { Span }
+import ./image { Image }
+import ./plan { Piece, Source }
+import ./recount { Losers }
+
+// Why a range is doubtful or lost. The first two have the generation of the leaf that was used.
+pub type Cause = superseded(u32) | unconfirmed(u32) | no_node | rival_claim | earlier_repair
+
+pub Cause is Shown {
+  fn text(self) -> Text {
+    match self {
+      :superseded(generation) => "superseded:{generation}"
+      :unconfirmed(generation) => "unconfirmed:{generation}"
+      :no_node => "no-node"
+      :rival_claim => "rival-claim"
+      :earlier_repair => "earlier-repair"
+    }
+  }
+}
+
+// A span as it goes into the new metadata.
+pub data Finding { span: Span, cause: Cause? }
+
+// Judges a span of a surviving leaf.
+pub fn judge(span: Span, source: Source, has_lost_chunk: Bool) -> Finding {
+  claim result.span.start == span.start and result.span.end == span.end
+
+  // It restores the leaf's own mapping unless a rival took the chunk, and never any other.
+  claim result.span.mapping == if has_lost_chunk { none } else { span.mapping }
+
+  // It's sure of a span exactly if a current leaf was, and no rival took the chunk.
+  claim (result.span.status is :recovered | :empty)
+    == (source.standing is :current and span.status is :recovered | :empty and not has_lost_chunk)
+  claim if result.span.status is :recovered | :empty { result.span == span }
+  claim (result.span.status is :lost) == (has_lost_chunk or span.status is :lost)
+  claim (result.cause is none) == (result.span.status is :recovered | :empty)
+
+  if has_lost_chunk { return lost(span.start, span.end, :rival_claim) }
+  if span.status is :doubtful | :lost { return Finding { span, cause: :earlier_repair } }
+
+  doubted = Span { ..span, status: :doubtful }
+  match source.standing {
+    :current => Finding { span, cause: none }
+    :superseded => Finding { span: doubted, cause: :superseded(source.leaf.generation) }
+    :unconfirmed => Finding { span: doubted, cause: :unconfirmed(source.leaf.generation) }
+  }
+}
+
+fn lost(start: u32, end: u32, cause: Cause) -> Finding {
+  Finding { span: Span { start, end, status: :lost, mapping: none }, cause }
+}
+
+// Passes on findings that cover the piece, in order.
+pub fn each_finding(file: Image, piece: Piece, losers: Losers, visit: fn(Finding) fails io.Error) {
+  source = piece.source else return visit(lost(piece.low, piece.high, :no_node))
+  var covered = piece.low
+  for slot, span in plan.spans_of(file, source.leaf) {
+    start = max(span.start, piece.low)
+    end = min(span.end, piece.high)
+    if start >= end { continue }
+    if covered < start { visit(judge(empty(covered, start), source, false)) }
+    visit(judge(Span { ..span, start, end }, source, losers.has(source.leaf, slot)))
+    covered = end
+  }
+
+  if covered < piece.high { visit(judge(empty(covered, piece.high), source, false)) }
+}
+
+fn empty(start: u32, end: u32) -> Span { Span { start, end, status: :empty, mapping: none } }
