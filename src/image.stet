@@ -8,9 +8,18 @@ import ./block { Block, Body, Commit, Pointer, Superblock, block_size }
 const blocks_per_read = 64
 
 // A file of metadata, which is open only for reading.
-pub type Image { file: io.File }
+pub type Image { file: io.File, as_opened: io.Stat }
 
-pub fn open(path: Path) -> Image { Image { file: io.open(path) } }
+pub fn open(path: Path) -> Image {
+  file = io.open(path)
+  as_opened = file.stat()
+  Image { file, as_opened }
+}
+
+// Several passes only add up if nobody has written to the file meanwhile.
+pub fn Image.fail_if_changed(self) {
+  if @file.stat() != @as_opened { fail @error(:changed) }
+}
 
 pub fn Image.error(self, reason: system.FsError) -> io.Error { @file.error(reason) }
 
@@ -40,6 +49,11 @@ pub type Draft { writer: file_changes.Writer, counts_from: u32 = 0, counts_to: u
 
 // The last commit that a draft holds, and the root of each volume's tree.
 pub data Head { commit: Commit, roots: List<Pointer> }
+
+// No command replaces metadata, since any such file may be somebody's only copy.
+pub fn refuse_existing(path: Path) {
+  if io.exists(path) { fail io.error(path, :exists) }
+}
 
 // Saves the metadata that `fill` writes. The file appears whole or not at all.
 pub fn save<E>(path: Path, fill: fn(edit Draft) -> Head fails E | io.Error) {

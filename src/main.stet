@@ -5,30 +5,35 @@ import io
 import ./damage { Damage, NoSuchBlock }
 import ./image
 import ./inspect { Fault }
+import ./repair { Obstacle }
 import ./simulation { Workload }
+import ./summary
+import ./survey { Hints, Refusal }
 
 // Rebuilds a thin pool's damaged address maps, and says which ranges remain uncertain.
 type Command =
   | generate(Output, Workload)              // simulate a pool, and save its metadata
   | damage(pool: cli.File, Output, Damage)  // save a damaged copy of a pool's metadata
-  // test a pool's trees and reference counts, and exit with 1 if they're damaged
-  | check(pool: cli.File)
-  | show(pool: cli.File)  // print a healthy or repaired pool's maps
+  | repair(pool: cli.File, Repair)          // rebuild a pool's maps, and list the losses
+  | check(pool: cli.File)                   // test a pool's trees and reference counts
+  | show(pool: cli.File)                    // print a healthy or repaired pool's maps
+
+data Repair {
+  out: cli.File,     // the folder to put metadata, losses.txt and ranges.txt in
+  generation: u32?,  // the pool's last commit, if it's known and no label survives
+  pool_at: u32?,     // if there are blocks of several pools, repair the one that has this block
+}
 
 data Output {
   out: cli.File,  // the file to make, which mustn't exist
 }
 
 Command is cli.Cli
+Repair is cli.Cli { out as "-o --out FOLDER", pool_at as "--pool-at BLOCK" }
 Output is cli.Cli { out as "-o --out FILE" }
 
-// No command replaces metadata, since any such file may be somebody's only copy.
-fn refuse_existing(path: Path) {
-  if io.exists(path) { fail io.error(path, :exists) }
-}
-
 fn generate(out: Path, workload: Workload) -> u8 {
-  refuse_existing(out)
+  image.refuse_existing(out)
   var pool = simulation.Pool(workload)
   image.save(out, (edit draft) => pool.run(edit draft))
   volumes = pool.trees.size.with_noun("volume", "volumes")
@@ -44,13 +49,19 @@ fn generate(out: Path, workload: Workload) -> u8 {
 
 fn save_damaged(path: Path, out: Path, order: Damage) -> u8 {
   pool = image.open(path)
-  refuse_existing(out)
+  image.refuse_existing(out)
   var toll = damage.Toll { blocks: 0, destroyed: 0 }
   io.save_with(out, add => { toll = damage.damage(pool, order, add) })
   Console.print(
     "Destroyed {toll.destroyed.with_commas()} of {toll.blocks.with_noun("block", "blocks")}."
   )
   0
+}
+
+fn repair_pool(path: Path, folder: Path, hints: Hints) -> u8 {
+  outcome = repair.repair(path, folder, hints)
+  Console.print(summary.text(outcome))
+  if summary.is_complete(outcome) { 0 } else { 1 }
 }
 
 fn check(path: Path) -> u8 {
@@ -70,6 +81,10 @@ fn run(command: Command) -> u8 {
   match command {
     :generate(output, workload) => generate(output.out.path(), workload)
     :damage(pool, output, order) => save_damaged(pool.path(), output.out.path(), order)
+    :repair(pool, options) => {
+      hints = Hints { generation: options.generation, pool_at: options.pool_at }
+      repair_pool(pool.path(), options.out.path(), hints)
+    }
     :check(pool) => check(pool.path())
     :show(pool) => show(pool.path())
   }
@@ -81,6 +96,8 @@ fn main() -> u8 {
     match e {
       Fault(fault) => io.report(1, "thinmend: {fault}")
       NoSuchBlock(missing) => io.report(2, "thinmend: {missing}")
+      Refusal(refusal) => io.report(2, "thinmend: {refusal}")
+      Obstacle(obstacle) => io.report(2, "thinmend: {obstacle}")
       io.Error(failure) => io.report(2, "thinmend: {failure}")
     }
   }

@@ -1,6 +1,9 @@
 // These tests run the real main on a simulated machine.
 
-import server/scenarios { CommandResult, read_file_bytes, run_command, write_file }
+import server/scenarios {
+  CommandResult, check_all_or_nothing, check_concurrent, read_file, read_file_bytes, run_command,
+  write_file,
+}
 
 const small_pool = "--size 100 --chunks 400 --generations 6 --requests 2 --fanout 8"
 
@@ -97,4 +100,102 @@ test "damage destroys what it's told to, in a copy" with scenarios {
     expect read_file_bytes("e") is none
     expect succeed("check a").starts_with("The pool is consistent")
   })
+}
+
+// Two volumes that share 10 chunks. Blocks 1 and 4 are labels, and 2 and 3 the volumes' only nodes.
+fn with_damaged_twins(damage: Str, scene: fn()) {
+  with_tool(() => {
+    _ = succeed("generate -o a --volumes 1 --size 10 --chunks 16 --fill 100 --generations 1")
+    _ = succeed("damage a -o bad {damage}")
+    scene()
+  })
+}
+
+test "a pool that lost only its superblock is repaired in full" with scenarios {
+  with_damaged_twins("", () => {
+    expect succeed("repair bad -o out") == """
+      Scanned 6 blocks: 1 damaged. The superblock is gone.
+      The pool's last commit was generation 1.
+
+      volume  recovered  empty  doubtful  lost
+           0         10      0         0     0
+           1         10      0         0     0
+
+      The new metadata is generation 2, and uses 10 of 16 chunks.
+      Nothing is doubtful or lost.
+
+      """
+    expect succeed("show out/metadata") == succeed("show a")
+    expect succeed("check out/metadata").starts_with("The pool is consistent")
+    expect read_file("out/losses.txt") == "# volume first last status cause\n"
+  })
+}
+
+test "a volume with no node left is reported as lost" with scenarios {
+  with_damaged_twins("--block 3", () => {
+    ran = run_command("repair bad -o out")
+    expect ran.exit_code == 1 and ran.stdout.ends_with("0 doubtful and 10 lost. See losses.txt.\n")
+    expect read_file("out/losses.txt") == "# volume first last status cause\n1 0 9 lost no-node\n"
+    expect read_file("out/ranges.txt")
+      == "# volume first last status cause\n0 0 9 recovered -\n1 0 9 lost no-node\n"
+  })
+}
+
+test "with no label left, everything is doubtful until the crew gives the generation"
+    with scenarios {
+  with_damaged_twins("--block 1 --block 4", () => {
+    ran = run_command("repair bad -o first")
+    expect ran.exit_code == 1 and ran.stdout.contains("repair again with --generation 1.")
+    expect succeed("show first/metadata").ends_with("0 0 9 doubtful 0 1\n1 0 9 doubtful 0 1\n")
+    _ = succeed("repair bad -o second --generation 1")
+    expect run_command("repair bad -o third --generation 7").stdout.contains("is generation 8")
+    expect run_command("repair bad -o fourth --generation 0")
+      == refusal("--generation is too low, since a block has generation 1")
+    expect run_command("repair bad -o fourth --generation 4294967295")
+      == refusal("the pool has used up its generation numbers")
+  })
+}
+
+test "repair won't write where the original is, or over an earlier repair" with scenarios {
+  with_damaged_twins("", () => {
+    original = read_file_bytes("bad") else panic("it was just made")
+    for name in ["metadata", "losses.txt", "ranges.txt"] {
+      write_file("here/{name}", original)
+      expect run_command("repair here/{name} -o here")
+        == refusal("the damaged pool is inside --out, so choose another folder")
+      expect read_file_bytes("here/{name}") == original
+    }
+
+    expect run_command("repair bad -o bad").exit_code == 2
+    _ = succeed("repair bad -o out")
+    expect run_command("repair bad -o out") == refusal(`"out/metadata": it already exists`)
+    expect read_file_bytes("bad") == original
+  })
+}
+
+test "a file with no valid block is refused, and so is one with two pools" with scenarios {
+  with_damaged_twins("", () => {
+    write_file("junk", "not a pool")
+    expect run_command("repair junk -o out") == refusal("no block of a pool survives")
+
+    _ = succeed("generate -o other {small_pool} --seed 2")
+    ours = read_file_bytes("bad") else panic("it was just made")
+    theirs = read_file_bytes("other") else panic("it was just made")
+    write_file("mixed", concat([ours, theirs[ours.size..ours.size + 2 * 4096]]))
+    expect run_command("repair mixed -o out") == refusal(
+      "there are blocks of several pools, so choose one: --pool-at 1 has 5, --pool-at 6 has 2"
+    )
+    expect succeed("repair mixed -o out --pool-at 1").contains("1 damaged, 2 from other pools.")
+  })
+}
+
+test "whatever fails, the new metadata is whole and has its reports, or isn't there"
+    with scenarios {
+  with_damaged_twins("", () => check_all_or_nothing("repair bad -o out", reads: [
+    "show out/metadata",
+  ]))
+}
+
+test "two repairs into one folder act as if one ran after the other" with scenarios {
+  with_damaged_twins("--block 3", () => check_concurrent("repair bad -o out", "repair a -o out"))
 }

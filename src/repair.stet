@@ -1,0 +1,118 @@
+// Runs the passes of a repair. The last one is here: it reads the chosen leaves again, and writes
+// the new metadata and the reports.
+
+import file_changes
+import io
+import ./block { Commit, Pointer }
+import ./builder { Builder }
+import ./finding
+import ./image { Draft, Head, Image }
+import ./plan { Piece }
+import ./ranges { Ledger, Range, Totals }
+import ./recount { Losers }
+import ./survey { Hints, Survey }
+
+pub data Outcome {
+  survey: Survey,
+  generation: u32,  // Of the new metadata.
+  volumes: List<Totals>,
+  used_chunks: Int,
+}
+
+pub type Obstacle = original_in_output | no_generation_left
+
+pub Obstacle is Shown {
+  fn text(self) -> LogLine {
+    match self {
+      :original_in_output => "the damaged pool is inside --out, so choose another folder"
+      :no_generation_left => "the pool has used up its generation numbers"
+    }
+  }
+}
+
+// Repairs the pool at `path`, and saves metadata, losses.txt and ranges.txt in `folder`.
+pub fn repair(path: Path, folder: Path, hints: Hints) -> Outcome {
+  file = image.open(path)
+  if io.exists(folder) and io.is_within(path, folder) { fail Obstacle.original_in_output }
+  io.make_folders(folder)
+  _lock = io.lock("{folder}/")
+  image.refuse_existing("{folder}/metadata")
+
+  found = survey.scan(file, hints)
+  commit = next_commit(found, hints)
+  plans = List.filled_by(found.volumes.size, volume => plan.plan(file, found, volume))
+  var volumes = List<Totals>(), used_chunks = 0
+
+  // The reports are saved inside the metadata's save, so they're in place before it appears.
+  image.save("{folder}/metadata", (edit draft) => {
+    claims = recount.collect(file, found, plans, file_changes.create_unnamed(folder))
+    losers = claims.settle((first_chunk, counts) => {
+      used_chunks += counts.count(count => count > 0)
+      draft.append_counts(commit, first_chunk, counts)
+    })
+
+    var roots = List<Pointer>()
+    save_reports(folder, report => {
+      for volume, pieces in plans {
+        (root, totals) = rebuild(file, pieces, losers, commit, u16(volume), edit draft, report)
+        roots.push(root)
+        volumes.push(totals)
+      }
+
+      file.fail_if_changed()
+    })
+
+    Head { commit, roots }
+  })
+
+  Outcome { survey: found, generation: commit.generation, volumes, used_chunks }
+}
+
+// The new metadata is one commit that rewrites every volume. It comes after any that's known, so
+// that it would outrank the old nodes if it were copied over them.
+fn next_commit(found: Survey, hints: Hints) -> Commit {
+  last = hints.generation else found.commit.generation
+  generation = last.checked_add(1) else fail Obstacle.no_generation_left
+  volume_count = u16(found.volumes.size)
+  Commit {
+    geometry: found.commit.geometry,
+    generation,
+    volume_count,
+    clock: u64(volume_count) * u64(generation),
+  }
+}
+
+// Saves the ranges that `fill` reports, each with its volume.
+fn save_reports(folder: Path, fill: fn(fn(Int, Range) fails io.Error) fails io.Error) {
+  io.save_with("{folder}/ranges.txt", add_range => io.save_with("{folder}/losses.txt", add_loss => {
+    add_range(ranges.heading)
+    add_loss(ranges.heading)
+    fill((volume, range) => {
+      line = range.line(volume)
+      add_range(line)
+      if range.is_uncertain() { add_loss(line) }
+    })
+  }))
+}
+
+// Each finding goes to both the new tree and the report, so the two can't disagree.
+fn rebuild(
+  file: Image,
+  pieces: [Piece],
+  losers: Losers,
+  commit: Commit,
+  volume: u16,
+  edit draft: Draft,
+  report: fn(Int, Range) fails io.Error,
+) -> (Pointer, Totals) {
+  var builder = Builder(commit, volume), ledger = Ledger()
+  for piece in pieces {
+    finding.each_finding(file, piece, losers, found => {
+      builder.add(found.span, edit draft)
+      if ledger.add(found) is some(closed) { report(volume, closed) }
+    })
+  }
+
+  report(volume, ledger.finish(commit.geometry.volume_size))
+  (builder.finish(edit draft), ledger.totals)
+}

@@ -1,0 +1,62 @@
+// Words the outcome of a repair for the crew.
+
+import unicode
+import ./repair { Outcome }
+
+pub fn is_complete(outcome: Outcome) -> Bool {
+  outcome.volumes.all(totals => totals.doubtful == 0 and totals.lost == 0)
+}
+
+pub fn text(outcome: Outcome) -> Text {
+  [scan_lines(outcome), volume_table(outcome), closing_lines(outcome)].join("\n")
+}
+
+fn scan_lines(outcome: Outcome) -> Text {
+  found = outcome.survey
+  var lines = "Scanned {found.blocks.with_noun("block", "blocks")}: {found.damaged_blocks.with_commas()} damaged"
+  if found.foreign_blocks > 0 {
+    lines.add(", {found.foreign_blocks.with_commas()} from other pools")
+  }
+
+  lines.add(
+    if found.has_superblock {
+      ". The superblock survives.\n"
+    } else {
+      ". The superblock is gone.\n"
+    }
+  )
+
+  if found.is_last_commit {
+    lines.add("The pool's last commit was generation {found.commit.generation}.\n")
+  } else {
+    lines.add(
+      "Generation {found.commit.generation} is the newest that survives, but it may not have been the last.\n"
+    )
+    lines.add("So no range is certain, and a later snapshot would be missing altogether.\n")
+    lines.add(
+      "If the host's logs show that it was the last, repair again with --generation {found.commit.generation}.\n"
+    )
+  }
+
+  lines
+}
+
+fn volume_table(outcome: Outcome) -> Text {
+  var rows: List<List<Text>> = [["volume", "recovered", "empty", "doubtful", "lost"]]
+  for volume, totals in outcome.volumes {
+    numbers = [volume, totals.recovered, totals.empty, totals.doubtful, totals.lost]
+    rows.push(numbers.map(number => number.with_commas()))
+  }
+
+  unicode.format_table(rows, [unicode.Align.right; 5])
+}
+
+fn closing_lines(outcome: Outcome) -> Text {
+  capacity = Int(outcome.survey.commit.geometry.chunk_count).with_noun("chunk", "chunks")
+  saved = "The new metadata is generation {outcome.generation}, and uses {outcome.used_chunks.with_commas()} of {capacity}."
+  if is_complete(outcome) { return "{saved}\nNothing is doubtful or lost." }
+
+  doubtful = outcome.volumes.sum(totals => totals.doubtful).with_commas()
+  lost = outcome.volumes.sum(totals => totals.lost).with_commas()
+  "{saved}\nAddresses that remain uncertain: {doubtful} doubtful and {lost} lost. See losses.txt."
+}
