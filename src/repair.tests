@@ -1,0 +1,259 @@
+// Drills: these simulate a pool, damage it and repair it, and then judge every address against
+// what the pool really held and against a plain reading of the blocks that survive.
+
+import crc
+import random
+import system { FakeDisk }
+import ./block { Block, Geometry, Mapping, Place, Span, Status, block_size }
+import ./inspect
+import ./simulation { Workload }
+
+with Fs, Disk, FileInfo, FileControl = FakeDisk.new()
+
+const volume_size = 40
+
+data Drill {
+  seed: Int,
+  generations: Generations,
+  fanout: SmallFanout,
+  loss: Loss,
+  spares_roots: Bool,
+}
+
+type Generations = u32 where 1 <= it <= 14
+type SmallFanout = Int where 2 <= it <= 12
+
+table Loss | percent: Int {
+  nothing  | 0
+  light    | 4
+  heavy    | 20
+  ruinous  | 70
+}
+
+// What a repair says of one address.
+data Verdict { status: Status, mapping: Mapping? }
+
+// A surviving leaf.
+data Leaf { generation: u32, place: Place, spans: List<Span> }
+
+fn Leaf.mapping_at(self, address: Int) -> Mapping? {
+  try @spans.first_where(span => span.start == address)?.mapping
+}
+
+fn destroy(number: Int) { Fs.files["pool"][number * block_size + 70] ^= 1 }
+
+// Saves a simulated pool, and returns each volume's true map.
+fn simulate_pool(drill: Drill) -> List<List<Mapping?>> {
+  workload = Workload {
+    seed: drill.seed,
+    volumes: 2,
+    snapshots: 2,
+    size: volume_size,
+    chunks: 200,
+    generations: drill.generations,
+    requests: 3,
+    fanout: drill.fanout,
+  }
+
+  var pool = simulation.Pool(workload)
+  image.save("pool", (edit draft) => pool.run(edit draft))
+  pool.trees.map(tree => {
+    var truth = List<Mapping?>.filled(volume_size, none)
+    tree.each_span(span => { truth[span.start] = span.mapping })
+    truth
+  })
+}
+
+fn surviving_leaves() -> List<Leaf> {
+  var leaves = List<Leaf>()
+  image.open("pool").each_block((number, bytes) => {
+    if block.decode(number, bytes) is some(Block { commit, body: :leaf(place, spans) }) {
+      leaves.push(Leaf { generation: commit.generation, place, spans })
+    }
+  })
+
+  leaves
+}
+
+// Reads what a repair saved. It expects a consistent pool, and reports that list every address once
+// and agree with it.
+fn verdicts(folder: Path) -> List<List<Verdict>> {
+  pool = inspect.mount(image.open("{folder}/metadata"))
+  _ = pool.check()
+  volumes = List.filled_by(pool.commit.volume_count, volume => {
+    var found = List.filled(volume_size, Verdict { status: :empty, mapping: none })
+    pool.each_span(volume, span => {
+      found[span.start..span.end].fill(Verdict { status: span.status, mapping: span.mapping })
+    })
+
+    found
+  })
+
+  lines = io.read_text("{folder}/ranges.txt").lines()
+  var listed = List<(Int, Int, Text)>(), saved = List<(Int, Int, Text)>()
+  for line in lines[1..] {
+    words = line.words().list()
+    [volume, first, last] = words[..3].filter_map(word => word.to_int()) else panic("{line}")
+    for address in first..=last { listed.push((volume, address, words[3])) }
+  }
+
+  for volume, found in volumes {
+    for address, verdict in found { saved.push((volume, address, verdict.status.name)) }
+  }
+
+  expect listed == saved
+  expect io.read_text("{folder}/losses.txt").lines()
+    == lines.filter(line => not line.contains("recovered") and not line.contains("empty"))
+  volumes
+}
+
+// The mapping that the newest surviving leaf has, unless any leaf has a later use of its chunk.
+// It's none if the address is lost, and some(none) if that leaf has a gap there.
+fn best_guess(leaves: [Leaf], volume: Int, address: Int) -> Mapping?? {
+  covering = leaves.filter(
+    leaf => leaf.place.volume == volume and leaf.place.low <= address < leaf.place.high
+  )
+  newest = try covering.max_by(leaf => leaf.generation)
+  mapping = newest.mapping_at(address) else return some(none)
+  is_reused = leaves.any(leaf => leaf.spans.any(span => {
+    span.mapping is some(other) and other.chunk == mapping.chunk and other.born > mapping.born
+  }))
+
+  if is_reused { none } else { some(some(mapping)) }
+}
+
+// Lists the leaves that can still be reached from this pointer.
+fn reachable(file: Image, pointer: Pointer, edit found: List<Place>) {
+  match file.read(pointer.block)?.body {
+    some(:leaf(place, _)) => found.push(place)
+    some(:branch(_, children)) => for child in children {
+      reachable(file, child.pointer, edit found)
+    }
+    else => {}
+  }
+}
+
+fn roots_of(file: Image) -> List<Pointer> {
+  some(:superblock(superblock)) = file.read(0)?.body else panic("the superblock is gone")
+  superblock.roots
+}
+
+// Runs a drill, and returns the status of each address.
+fn run_drill(drill: Drill) -> List<Status> {
+  Fs.files.clear()
+  truth = simulate_pool(drill)
+  roots = roots_of(image.open("pool"))
+  var rng = random.new(drill.seed + i128(1))
+  destroy(0)
+  for number in 1..Fs.files["pool"].size / block_size {
+    is_root = roots.any(root => root.block == number)
+    if (is_root and not drill.spares_roots) or rng.below(100) < drill.loss.percent {
+      destroy(number)
+    }
+  }
+
+  original = copy Fs.files["pool"]
+  outcome = repair("pool", "out", Hints {}) catch survey.Refusal(refusal) {
+    expect refusal is :no_pool and surviving_leaves().is_empty()
+    return []
+  }
+
+  expect Fs.files["pool"] == original
+  found = verdicts("out")
+  leaves = surviving_leaves()
+  file = image.open("pool")
+  has_label = [u32(1), 4, 16, 64, 256, 1024].any(number => file.read(number) is not none)
+  expect outcome.survey.is_last_commit == has_label
+  if has_label { expect found.size == truth.size }
+
+  for volume, volume_verdicts in found {
+    for address, verdict in volume_verdicts {
+      // Whatever is reported as certain is true.
+      if verdict.status is :recovered | :empty { expect verdict.mapping == truth[volume][address] }
+      if verdict.status is :recovered { expect verdict.mapping is not none }
+
+      // Nothing is invented, and nothing that survives is thrown away.
+      guess = best_guess(leaves, volume, address)
+      expect (verdict.status is :lost) == (guess is none)
+      expect verdict.mapping == (guess else none)
+    }
+
+    expect outcome.volumes[volume].lost == volume_verdicts.count(each => each.status is :lost)
+    expect outcome.volumes[volume].doubtful
+      == volume_verdicts.count(each => each.status is :doubtful)
+  }
+
+  // A repair that doubted everything would pass all of that. But if every root is left, whatever
+  // they still lead to has to be certain.
+  if has_label and roots.all(root => file.read(root.block) is not none) {
+    var intact = List<Place>()
+    for root in roots { reachable(file, root, edit intact) }
+    for place in intact {
+      expect found[place.volume][place.low..place.high].all(
+        each => each.status is :recovered | :empty
+      )
+    }
+  }
+
+  found.flat_map(volume => volume.map(verdict => verdict.status))
+}
+
+test "a repair is right about what's certain, and restores all that survives" (drill: Drill) {
+  _ = run_drill(drill)
+}
+
+// Generated drills lean toward small pools, so these make sure of long histories.
+test "long histories come to every status" {
+  set_time_limit(120s)
+  var seen = Set<Status>()
+  for seed in 0..24 {
+    loss = Loss.all[1 + seed % 3]
+    seen.extend(run_drill(Drill {
+      seed,
+      generations: 14,
+      fanout: 3 + seed % 5,
+      loss,
+      spares_roots: seed % 2 == 0,
+    }))
+  }
+
+  expect seen.size == 4
+}
+
+test "losing the superblock and every branch loses nothing" (drill: Drill) {
+  truth = simulate_pool(drill)
+  file = image.open("pool")
+  for number in 0..Fs.files["pool"].size / block_size {
+    if file.read(u32(number))?.body is not some(:leaf(_, _) | :label) { destroy(number) }
+  }
+
+  _ = repair("pool", "out", Hints {})
+  found = verdicts("out")
+  expect found.map(volume => volume.map(verdict => verdict.mapping)) == truth
+  expect found.all(volume => volume.all(verdict => verdict.status is :recovered | :empty))
+}
+
+test "a second repair doesn't forget what the first one doubted or lost" (drill: Drill) {
+  if run_drill(drill).is_empty() { return }
+  Fs.files["pool"] = Fs.files["out/metadata"]
+  destroy(0)
+  _ = repair("pool", "again", Hints {})
+  expect verdicts("again") == verdicts("out")
+}
+
+// A block with a good checksum may still be nonsense, if a bug wrote it.
+test "forged blocks can't make a repair crash, or save an inconsistent pool" (drill: Drill) {
+  _ = simulate_pool(drill)
+  var rng = random.new(drill.seed)
+  for _ in 0..30 {
+    at = rng.below(Fs.files["pool"].size / block_size) * block_size
+    field = [13, 14, 32, 36, 38, 40, 48, 56, 60, 64, 68, 72, 76, 80, 84, 88][rng.below(16)]
+    var bytes = copy Fs.files["pool"][at..at + block_size]
+    bytes[field] = u8(rng.below(if rng.chance(0.5) { 4 } else { volume_size }))
+    bytes.store_le32(0, crc.crc32c(0, bytes[4..]))
+    Fs.files["pool"][at..at + block_size].copy_from(bytes)
+  }
+
+  _ = repair("pool", "out", Hints {})
+  _ = verdicts("out")
+}
