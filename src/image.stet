@@ -13,6 +13,9 @@ pub type Image { file: io.File, as_opened: io.Stat }
 pub fn open(path: Path) -> Image {
   file = io.open(path)
   as_opened = file.stat()
+
+  // A device such as /dev/zero never ends, and can't be read twice.
+  if as_opened.kind is :char_device { fail file.error(:not_file) }
   Image { file, as_opened }
 }
 

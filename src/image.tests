@@ -60,3 +60,15 @@ test "the stub of a last block is passed on" {
   open("pool").each_block((_, bytes) => sizes.push(bytes.size))
   expect sizes == [block_size, 10]
 }
+
+test "a character device is refused" {
+  expect open("/dev/null") fails io.Error { reason: :not_file, .. }
+}
+
+test "a write by someone else is noticed" {
+  io.save("pool", "before")
+  file = open("pool")
+  expect file.fail_if_changed() succeeds
+  io.open_to_write("pool").add("and after")
+  expect file.fail_if_changed() fails io.Error { reason: :changed, .. }
+}
