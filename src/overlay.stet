@@ -8,18 +8,29 @@ pub data Stretch { low: u32, high: u32, top: Size? }
 // Cuts `0..size` into the longest stretches that have one newest node. Of two nodes of the same
 // generation, the one that's earlier in the list shows.
 pub fn newest(nodes: [Sighting], size: u32) -> List<Stretch> {
+  claim covers(result, size)
+  claim every stretch in result { is_described(nodes, stretch) }
+
   var by_low = List<Size>.filled_by(nodes.size, i => i)
   by_low.sort_by_int(i => nodes[i].low)
 
   // The heap has the nodes that start at or before `at`. Those that have ended leave it lazily.
   var stretches = List<Stretch>(), started = Heap<Size>(), next: Size = 0, at = u32(0)
   while at < size {
+    invariant at <= size and covers(stretches, at)
+    invariant every stretch in stretches { is_described(nodes, stretch) }
+    invariant every i in started.items() { i < nodes.size and nodes[i].low <= at }
+
     while next < by_low.size and nodes[by_low[next]].low <= at {
+      invariant every i in started.items() { i < nodes.size and nodes[i].low <= at }
+
       started.push(by_low[next], (a, b) => is_above(nodes, a, b))
       next += 1
     }
 
     while started.peek() is some(i) and nodes[i].high <= at {
+      invariant every j in started.items() { j < nodes.size and nodes[j].low <= at }
+
       started.pop((a, b) => is_above(nodes, a, b))
     }
 
@@ -27,11 +38,27 @@ pub fn newest(nodes: [Sighting], size: u32) -> List<Stretch> {
     var high = size
     if next < by_low.size { high = min(high, nodes[by_low[next]].low) }
     if top is some(i) { high = min(high, nodes[i].high) }
+    prove is_described(nodes, Stretch { low: at, high, top })
     add_stretch(edit stretches, Stretch { low: at, high, top })
     at = high
   }
 
   stretches
+}
+
+// The stretches run from 0 to `end`, with no gap and no overlap.
+spec fn covers(stretches: [Stretch], end: Int) -> Bool {
+  if stretches.size == 0 { return end == 0 }
+  stretches[0].low == 0
+    and stretches[stretches.size - 1].high == end
+    and (every stretch in stretches { stretch.low < stretch.high })
+    and every i in 1..stretches.size { stretches[i - 1].high == stretches[i].low }
+}
+
+// A node is only used for addresses in its own range.
+spec fn is_described(nodes: [Sighting], stretch: Stretch) -> Bool {
+  i = stretch.top else return true
+  i < nodes.size and nodes[i].low <= stretch.low and stretch.high <= nodes[i].high
 }
 
 fn is_above(nodes: [Sighting], a: Size, b: Size) -> Bool {

@@ -10,6 +10,7 @@ import ./image { Draft, Head, Image }
 import ./plan { Piece }
 import ./ranges { Ledger, Range, Totals }
 import ./recount { Losers }
+import ./spill
 import ./survey { Hints, Survey }
 
 pub data Outcome {
@@ -32,6 +33,23 @@ pub Obstacle is Shown {
 
 // Repairs the pool at `path`, and saves metadata, losses.txt and ranges.txt in `folder`.
 pub fn repair(path: Path, folder: Path, hints: Hints) -> Outcome {
+  // It touches no folder that holds the original.
+  claim before io.make_folders(_, _) {
+    io.exists(folder) returned false or io.is_within(path, folder) returned false
+  }
+
+  claim before image.save(_, _) { io.make_folders(folder, _) returned _ }
+  claim never uses files except [
+    files.read,
+    io.make_folders,
+    io.lock,
+    image.save,
+    save_reports,
+    file_changes.create_unnamed,
+    spill.Spill.add,
+    image.Draft.append,
+  ]
+
   file = image.open(path)
   if io.exists(folder) and io.is_within(path, folder) { fail Obstacle.original_in_output }
   io.make_folders(folder)
