@@ -1,0 +1,81 @@
+#!/usr/bin/env python3
+"""Repairs a large pool, and pools at the format's limits, with the built program."""
+
+import bisect
+import os
+import shutil
+import subprocess
+
+PROGRAM = os.environ["PROGRAM"]
+
+
+def run(arguments, exit_code=0):
+    done = subprocess.run([PROGRAM, *arguments.split()], stdout=subprocess.PIPE, text=True)
+    assert done.returncode == exit_code, (arguments, done.returncode)
+    return done.stdout
+
+
+def rows(text):
+    """Yields each line's volume, first address, end and remaining words."""
+    for line in text.splitlines()[1:]:
+        volume, first, last, *rest = line.split()
+        yield int(volume), int(first), int(last) + 1, rest
+
+
+def certain_runs(pool, losses):
+    """Returns the pool's runs of mappings, less the ranges that are in `losses`."""
+    runs = []
+    for volume, start, end, (status, chunk, born) in rows(run(f"show {pool}")):
+        first = start
+        at = max(bisect.bisect(losses, (volume, start)) - 1, 0)
+        while start < end:
+            while at < len(losses) and (losses[at][0], losses[at][2]) <= (volume, start):
+                at += 1
+            gap = losses[at][1:] if at < len(losses) and losses[at][0] == volume else (end, end)
+            if start < gap[0]:
+                runs.append((volume, start, min(gap[0], end), status, int(chunk) + start - first, born))
+            start = gap[1]
+    return runs
+
+
+def bytes_read():
+    """Linux counts the reads of finished children too. Elsewhere, passes aren't counted."""
+    if not os.path.exists("/proc/self/io"):
+        return 0
+    with open("/proc/self/io") as counters:
+        return int(counters.readline().split()[1])
+
+
+def drill(volumes, size, workload, damage, exit_code):
+    os.mkdir("drill")
+    run(f"generate -o drill/pool --size {size} {workload}")
+    run(f"damage drill/pool -o drill/bad {damage}")
+
+    before = bytes_read()
+    run("repair drill/bad -o drill/out", exit_code)
+    # Three passes over the pool and two over the scratch file, which is at most 5/4 of its size.
+    assert bytes_read() - before <= 5.5 * os.path.getsize("drill/bad") + 1_000_000
+    run("check drill/out/metadata")
+
+    covered = [0] * volumes
+    with open("drill/out/ranges.txt") as ranges:
+        for volume, start, end, _ in rows(ranges.read()):
+            assert covered[volume] == start < end
+            covered[volume] = end
+    assert covered == [size] * volumes
+
+    with open("drill/out/losses.txt") as listed:
+        losses = [row[:3] for row in rows(listed.read())]
+    certain = certain_runs("drill/out/metadata", losses)
+    assert certain and certain == certain_runs("drill/pool", losses)
+    shutil.rmtree("drill")
+
+
+busy = "--chunks 10000000 --generations 40 --requests 300"
+drill(4, 3_000_000, busy, "--roots --percent 1", exit_code=1)
+drill(4, 300_000, busy, "--roots", exit_code=0)
+
+largest = 2**32 - 1
+drill(2, largest, f"--volumes 1 --chunks {largest} --fill 0 --requests 1000", "--percent 1", exit_code=1)
+drill(504, 2000, "--volumes 4 --snapshots 500 --chunks 2000000", "--roots", exit_code=0)
+drill(4, 20_000, "--fanout 2", "--roots --percent 1", exit_code=1)
