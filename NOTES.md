@@ -19,3 +19,23 @@
 5. No chunk ends up with two owners, unless they share it through a snapshot, and its reference
    count is the number of mappings to it.
 6. New metadata never appears half written, or without its list of losses.
+
+## Other rules
+- A pool has up to 504 volumes and snapshots, all of one size, and they're never deleted. Addresses,
+  chunks, blocks and generations are 32-bit numbers. A snapshot shares its origin's chunks, but has
+  its own nodes.
+- Only the superblock or a label (blocks 1, 4, 16, 64…) shows which commit was the last. If none
+  survives, no range is certain, unless the crew vouches for the newest generation with
+  `--generation`. That's taken on trust. A higher number leaves no range certain, and a lower one is
+  refused.
+- If the file has blocks of several pools and no superblock, the repair refuses to guess. The crew
+  chooses with `--pool-at`.
+- A doubtful mapping loses its chunk if any surviving leaf, even a stale one, shows that the chunk
+  was allocated again later.
+- If two owners held a chunk at the same time, which only a bug can cause, neither keeps it.
+- A chunk that only lost mappings used is free in the new metadata, so the pool may overwrite it.
+- No command replaces a file of metadata, and a repair refuses an output folder that holds the
+  original. It does replace losses.txt and ranges.txt, if the folder has no metadata yet.
+- A read error, or a write to the original by someone else, stops a repair. Copy a failing disk to
+  a file first.
+- A simulated pool that runs out of chunks refuses further writes, and `generate` says how many.

@@ -1,3 +1,90 @@
 # thinmend
 
-Rebuilds a simulated thin pool's damaged address maps from the tree nodes that survive.
+Rebuilds a thin pool's damaged address maps from the tree nodes that survive, and says exactly which
+ranges remain uncertain. It also makes and damages the simulated pools that it repairs. Their format
+is described at the top of src/block.stet.
+
+## A drill
+
+    stet build -o tmp/thinmend && cd tmp
+
+    ./thinmend generate -o pool                        # 3 volumes and a snapshot, after 30 commits
+    ./thinmend damage pool -o bad --roots --percent 2  # the superblock, the roots and 2% of the rest
+    ./thinmend repair bad -o fixed
+    ./thinmend check fixed/metadata                    # test the new trees and reference counts
+    ./thinmend show fixed/metadata | head              # print the new maps
+
+Each command has `--help`. The repair prints:
+
+    Scanned 3,092 blocks: 67 damaged. The superblock is gone.
+    The pool's last commit was generation 30.
+
+    volume  recovered   empty  doubtful   lost
+         0     99,052  97,561     1,769  1,618
+         1     99,964  95,407     1,983  2,646
+         2     99,189  97,603       584  2,624
+         3     99,239  97,653       547  2,561
+
+    The new metadata is generation 31, and uses 303,675 of 500,000 chunks.
+    Addresses that remain uncertain: 4,883 doubtful and 9,449 lost. See losses.txt.
+
+It saves the new `metadata`, `ranges.txt` with every range of every volume, and `losses.txt` with
+just the doubtful and lost ones. A line is `volume first last status cause`. An address stands for
+one chunk's worth of a volume, and `last` is inclusive.
+
+| Status | Cause | What it means |
+|-|-|-|
+| recovered | - | These are the mappings that the pool had at its last commit. |
+| empty | - | Nothing was mapped here at the last commit. |
+| doubtful | superseded:G | The newest leaf is gone, so its copy from generation G was used. |
+| doubtful | unconfirmed:G | The leaf from generation G may be the newest, but nothing shows that it is. |
+| lost | no-node | No leaf survives for this range. |
+| lost | rival-claim | The mapping survives, but its chunk was also given to another owner. |
+| either | earlier-repair | The pool was repaired before, and this range was marked then. |
+
+A doubtful range gets the mappings and the gaps that its leaf had. **It may show old data, or
+another volume's.** A lost range is left unmapped.
+
+The exit code is 0 if all is well, 1 if a repair leaves ranges uncertain or another command finds
+the pool damaged, and 2 if the command couldn't be done.
+
+## How a repair works
+1. **Scan** every block, and note each node that has a valid checksum, key range and generation
+   (src/survey.stet).
+2. **Plan.** Each range gets its newest surviving leaf. That's current if pointers lead to it from
+   the volume's last change, or if the leaves' generations add up to a total that the change left in
+   each of its nodes, which works even with no branch left (src/plan.stet).
+3. **Recount** references, and give each contested chunk to its latest allocation (src/recount.stet).
+4. **Rebuild** the trees, and write the reports (src/repair.stet).
+
+Step 1 reads the whole file, step 2 only branches, and steps 3 and 4 only leaves. Step 3 needs a
+scratch file in the output folder, of up to about 1.25 times the original's size. Repairing 2.7 GB
+of metadata, with 66 million mappings, took 12 seconds and 56 MB of memory.
+
+## What's proved
+- No bytes can crash the block decoder, and it accepts no block that has a wrong checksum or is in
+  the wrong place. Its checks of key ranges and generations are only tested.
+- The stretches that a volume is cut into cover it with no gap or overlap, and a leaf is only chosen
+  for addresses in its own range. That it's the newest such leaf is only tested.
+- Judging a leaf's span never changes its mapping, except to drop one that lost its chunk. The span
+  comes out recovered or empty exactly if its leaf is current, it was so there, and it kept its
+  chunk. Telling which leaves are current is only tested.
+- The rule for rival claims never honors two owners of a chunk. In whatever order the claims come,
+  it honors one exactly if each other claim shares it, or is older and not current. Collecting the
+  claims and counting the references are only tested.
+- Joining findings into a report's lines changes no address's status.
+- A repair makes its output folder, and then saves metadata, only after finding that the original
+  isn't in that folder. That the original's bytes stay the same is only tested.
+
+## What's checked at run time
+- Each finding starts where the last one ended, and they end where the volume does. Otherwise the
+  repair stops, and saves nothing.
+- The program can write only to the place that `--out` names.
+
+## What's only tested
+- Generated pools are damaged and repaired, and every address is compared with what the pool really
+  held, and with a plain reading of the surviving leaves. The reports and the counts have to agree.
+- Blocks that have good checksums but hold nonsense don't crash a repair or spoil its metadata.
+- A kill, a power cut, a failing disk or a second repair at the same time leaves either whole
+  metadata with its reports, or no metadata.
+- The built program repairs large pools, and pools at the format's limits, in a few passes.
