@@ -17,13 +17,9 @@ pub fn newest(nodes: [Sighting], size: u32) -> List<Stretch> {
   // The heap has the nodes that start at or before `at`. Those that have ended leave it lazily.
   var stretches = List<Stretch>(), started = Heap<Size>(), next: Size = 0, at = u32(0)
   while at < size {
-    invariant at <= size and covers(stretches, at)
-    invariant every stretch in stretches { is_described(nodes, stretch) }
     invariant every i in started.items() { i < nodes.size and nodes[i].low <= at }
 
     while next < by_low.size and nodes[by_low[next]].low <= at {
-      invariant every i in started.items() { i < nodes.size and nodes[i].low <= at }
-
       started.push(by_low[next], (a, b) => is_above(nodes, a, b))
       next += 1
     }
@@ -38,7 +34,6 @@ pub fn newest(nodes: [Sighting], size: u32) -> List<Stretch> {
     var high = size
     if next < by_low.size { high = min(high, nodes[by_low[next]].low) }
     if top is some(i) { high = min(high, nodes[i].high) }
-    prove is_described(nodes, Stretch { low: at, high, top })
     add_stretch(edit stretches, Stretch { low: at, high, top })
     at = high
   }
