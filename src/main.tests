@@ -191,6 +191,7 @@ test "a file with no valid block is refused, and so is one with two pools" with 
 
 test "whatever fails, the new metadata is whole and has its reports, or isn't there"
     with scenarios {
+  set_time_limit(120s)
   with_damaged_twins("", () => check_all_or_nothing("repair bad -o out", reads: [
     "show out/metadata",
   ]))
