@@ -5,6 +5,7 @@ import crc
 import random
 import system { FakeDisk }
 import ./block { Block, Geometry, Mapping, Place, Span, Status, block_size }
+import ./damage { Damage }
 import ./inspect
 import ./simulation { Workload }
 
@@ -18,7 +19,16 @@ data Drill {
   fanout: SmallFanout,
   loss: Loss,
   spares_roots: Bool,
+  spares_superblock: Bool,
+  accident: Accident,
+  advice: Advice,
 }
+
+// What happens to the pool, on top of the blocks that it loses here and there.
+type Accident = nothing | cut_short | run_of_blocks | last_commit | last_nodes | labels
+
+// What the crew passes as --generation.
+type Advice = nothing | last_commit | too_high
 
 type Generations = u32 where 1 <= it <= 14
 type SmallFanout = Int where 2 <= it <= 12
@@ -64,15 +74,59 @@ fn simulate_pool(drill: Drill) -> List<List<Mapping?>> {
   })
 }
 
-fn surviving_leaves() -> List<Leaf> {
-  var leaves = List<Leaf>()
+// Reads every block of a pool that has no damage yet.
+fn whole_blocks() -> List<Block> {
+  var blocks = List<Block>()
   image.open("pool").each_block((number, bytes) => {
-    if block.decode(number, bytes) is some(Block { commit, body: :leaf(place, spans) }) {
-      leaves.push(Leaf { generation: commit.generation, place, spans })
-    }
+    blocks.push(block.decode(number, bytes) else panic("block {number} is damaged"))
   })
 
-  leaves
+  blocks
+}
+
+// Damages the pool, with every kind of mishap that the damage command has. Returns the blocks that
+// it spared, so that what survives doesn't depend on the decoder's word.
+fn inflict(drill: Drill, blocks: [Block]) -> Map<u32, Block> {
+  var rng = random.new(drill.seed + i128(1))
+  roots = roots_of(image.open("pool"))
+  from = rng.below(blocks.size)
+  to = rng.between(from + 1, blocks.size)
+
+  var spared = Map<u32, Block>(), targets = List<u32>()
+  for number, each in blocks {
+    is_last = each.commit.generation == drill.generations
+    is_struck = match drill.accident {
+      :nothing => false
+      :cut_short => number >= from
+      :run_of_blocks => from <= number < to
+      :last_commit => is_last
+      :last_nodes => is_last and each.body is :leaf(_, _) | :branch(_, _)
+      :labels => each.body is :label
+    }
+
+    is_spared = if number == 0 {
+      drill.spares_superblock
+    } else {
+      (drill.spares_roots or roots.all(root => root.block != number))
+        and rng.below(100) >= drill.loss.percent
+    }
+
+    if is_spared and not is_struck { spared[u32(number)] = each } else { targets.push(u32(number)) }
+  }
+
+  var bytes = List<u8>()
+  order = Damage { seed: drill.seed, keep_superblock: true, block: targets }
+  _ = damage.damage(image.open("pool"), order, piece => bytes.extend(piece))
+  if drill.accident is :cut_short { bytes.truncate(from * block_size + rng.below(block_size)) }
+  Fs.files["pool"] = bytes
+  spared
+}
+
+fn leaves_among(blocks: Map<u32, Block>) -> List<Leaf> {
+  blocks.filter_map((_, each) => {
+    :leaf(place, spans) = each.body else return none
+    Leaf { generation: each.commit.generation, place, spans }
+  })
 }
 
 // Reads what a repair saved. It expects a consistent pool, and reports that list every address once
@@ -143,28 +197,32 @@ fn run_drill(drill: Drill) -> List<Status> {
   Fs.files.clear()
   truth = simulate_pool(drill)
   roots = roots_of(image.open("pool"))
-  var rng = random.new(drill.seed + i128(1))
-  destroy(0)
-  for number in 1..Fs.files["pool"].size / block_size {
-    is_root = roots.any(root => root.block == number)
-    if (is_root and not drill.spares_roots) or rng.below(100) < drill.loss.percent {
-      destroy(number)
-    }
+  survivors = inflict(drill, whole_blocks())
+  generation: u32? = match drill.advice {
+    :nothing => none
+    :last_commit => drill.generations
+    :too_high => drill.generations + 1
   }
 
   original = copy Fs.files["pool"]
-  outcome = repair("pool", "out", Hints {}) catch survey.Refusal(refusal) {
-    expect refusal is :no_pool and surviving_leaves().is_empty()
+  outcome = repair("pool", "out", Hints { generation }) catch survey.Refusal(refusal) {
+    expect refusal is :no_pool and survivors.is_empty()
     return []
   }
 
   expect Fs.files["pool"] == original
+  expect outcome.survey.blocks - outcome.survey.damaged_blocks == survivors.size
   found = verdicts("out")
-  leaves = surviving_leaves()
+  leaves = leaves_among(survivors)
   file = image.open("pool")
-  has_label = [u32(1), 4, 16, 64, 256, 1024].any(number => file.read(number) is not none)
-  expect outcome.survey.is_last_commit == has_label
-  if has_label { expect found.size == truth.size }
+  knows_last_commit = match drill.advice {
+    :nothing => survivors.any((_, each) => each.body is :label | :superblock(_))
+    :last_commit => survivors.any((_, each) => each.commit.generation == drill.generations)
+    :too_high => false
+  }
+
+  expect outcome.survey.is_last_commit == knows_last_commit
+  if knows_last_commit { expect found.size == truth.size }
 
   for volume, volume_verdicts in found {
     for address, verdict in volume_verdicts {
@@ -185,7 +243,7 @@ fn run_drill(drill: Drill) -> List<Status> {
 
   // A repair that doubted everything would pass all of that. But if every root is left, whatever
   // they still lead to has to be certain.
-  if has_label and roots.all(root => file.read(root.block) is not none) {
+  if knows_last_commit and roots.all(root => file.read(root.block) is not none) {
     var intact = List<Place>()
     for root in roots { reachable(file, root, edit intact) }
     for place in intact {
@@ -214,10 +272,30 @@ test "long histories come to every status" {
       fanout: 3 + seed % 5,
       loss,
       spares_roots: seed % 2 == 0,
+      spares_superblock: false,
+      accident: :nothing,
+      advice: :nothing,
     }))
   }
 
   expect seen.size == 4
+}
+
+test "a long history meets each accident, with and without the superblock and --generation" {
+  set_time_limit(120s)
+  accident = each(Accident.all)
+  advice = each(Advice.all)
+  spares_superblock = each(false, true)
+  _ = run_drill(Drill {
+    seed: 6 * Int(accident) + 2 * Int(advice) + Int(spares_superblock),
+    generations: 14,
+    fanout: 5,
+    loss: :light,
+    spares_roots: false,
+    spares_superblock,
+    accident,
+    advice,
+  })
 }
 
 test "losing the superblock and every branch loses nothing" (drill: Drill) {
