@@ -1,5 +1,5 @@
 // Drills: these simulate a pool, damage it and repair it, and then judge every address against
-// what the pool really held and against a plain reading of the blocks that survive.
+// what the pool really held and against the plain model in model.tests.
 
 import crc
 import random
@@ -7,6 +7,7 @@ import system { FakeDisk }
 import ./block { Block, Geometry, Mapping, Place, Span, Status, block_size }
 import ./damage { Damage }
 import ./inspect
+import ./model { Verdict, Wreck }
 import ./simulation { Workload }
 
 with Fs, Disk, FileInfo, FileControl = FakeDisk.new()
@@ -38,16 +39,6 @@ table Loss | percent: Int {
   light    | 4
   heavy    | 20
   ruinous  | 70
-}
-
-// What a repair says of one address.
-data Verdict { status: Status, mapping: Mapping? }
-
-// A surviving leaf.
-data Leaf { generation: u32, place: Place, spans: List<Span> }
-
-fn Leaf.mapping_at(self, address: Int) -> Mapping? {
-  try @spans.first_where(span => span.start == address)?.mapping
 }
 
 fn destroy(number: Int) { Fs.files["pool"][number * block_size + 70] ^= 1 }
@@ -122,22 +113,20 @@ fn inflict(drill: Drill, blocks: [Block]) -> Map<u32, Block> {
   spared
 }
 
-fn leaves_among(blocks: Map<u32, Block>) -> List<Leaf> {
-  blocks.filter_map((_, each) => {
-    :leaf(place, spans) = each.body else return none
-    Leaf { generation: each.commit.generation, place, spans }
-  })
-}
-
 // Reads what a repair saved. It expects a consistent pool, and reports that list every address once
 // and agree with it.
 fn verdicts(folder: Path) -> List<List<Verdict>> {
   pool = inspect.mount(image.open("{folder}/metadata"))
   _ = pool.check()
-  volumes = List.filled_by(pool.commit.volume_count, volume => {
-    var found = List.filled(volume_size, Verdict { status: :empty, mapping: none })
+  var volumes = List.filled_by(pool.commit.volume_count, volume => {
+    gap = Verdict { status: :empty, mapping: none, cause: "" }
+    var found = List.filled(volume_size, gap)
     pool.each_span(volume, span => {
-      found[span.start..span.end].fill(Verdict { status: span.status, mapping: span.mapping })
+      found[span.start..span.end].fill(Verdict {
+        ..gap,
+        status: span.status,
+        mapping: span.mapping,
+      })
     })
 
     found
@@ -148,7 +137,10 @@ fn verdicts(folder: Path) -> List<List<Verdict>> {
   for line in lines[1..] {
     words = line.words().list()
     [volume, first, last] = words[..3].filter_map(word => word.to_int()) else panic("{line}")
-    for address in first..=last { listed.push((volume, address, words[3])) }
+    for address in first..=last {
+      listed.push((volume, address, words[3]))
+      volumes[volume][address].cause = words[4]
+    }
   }
 
   for volume, found in volumes {
@@ -159,21 +151,6 @@ fn verdicts(folder: Path) -> List<List<Verdict>> {
   expect io.read_text("{folder}/losses.txt").lines()
     == lines.filter(line => not line.contains("recovered") and not line.contains("empty"))
   volumes
-}
-
-// The mapping that the newest surviving leaf has, unless any leaf has a later use of its chunk.
-// It's none if the address is lost, and some(none) if that leaf has a gap there.
-fn best_guess(leaves: [Leaf], volume: Int, address: Int) -> Mapping?? {
-  covering = leaves.filter(
-    leaf => leaf.place.volume == volume and leaf.place.low <= address < leaf.place.high
-  )
-  newest = try covering.max_by(leaf => leaf.generation)
-  mapping = newest.mapping_at(address) else return some(none)
-  is_reused = leaves.any(leaf => leaf.spans.any(span => {
-    span.mapping is some(other) and other.chunk == mapping.chunk and other.born > mapping.born
-  }))
-
-  if is_reused { none } else { some(some(mapping)) }
 }
 
 // Lists the leaves that can still be reached from this pointer.
@@ -192,12 +169,13 @@ fn roots_of(file: Image) -> List<Pointer> {
   superblock.roots
 }
 
-// Runs a drill, and returns the status of each address.
-fn run_drill(drill: Drill) -> List<Status> {
+// Runs a drill, and returns the verdict on each address of each volume.
+fn run_drill(drill: Drill) -> List<List<Verdict>> {
   Fs.files.clear()
   truth = simulate_pool(drill)
   roots = roots_of(image.open("pool"))
-  survivors = inflict(drill, whole_blocks())
+  blocks = whole_blocks()
+  survivors = inflict(drill, blocks)
   generation: u32? = match drill.advice {
     :nothing => none
     :last_commit => drill.generations
@@ -213,27 +191,21 @@ fn run_drill(drill: Drill) -> List<Status> {
   expect Fs.files["pool"] == original
   expect outcome.survey.blocks - outcome.survey.damaged_blocks == survivors.size
   found = verdicts("out")
-  leaves = leaves_among(survivors)
-  file = image.open("pool")
-  knows_last_commit = match drill.advice {
-    :nothing => survivors.any((_, each) => each.body is :label | :superblock(_))
-    :last_commit => survivors.any((_, each) => each.commit.generation == drill.generations)
-    :too_high => false
-  }
-
+  wreck = Wreck { before: blocks, survivors, generation }
+  knows_last_commit = wreck.knows_last_commit()
   expect outcome.survey.is_last_commit == knows_last_commit
   if knows_last_commit { expect found.size == truth.size }
 
+  expected = wreck.verdicts()
+  expect found.size == expected.size
   for volume, volume_verdicts in found {
     for address, verdict in volume_verdicts {
       // Whatever is reported as certain is true.
       if verdict.status is :recovered | :empty { expect verdict.mapping == truth[volume][address] }
       if verdict.status is :recovered { expect verdict.mapping is not none }
 
-      // Nothing is invented, and nothing that survives is thrown away.
-      guess = best_guess(leaves, volume, address)
-      expect (verdict.status is :lost) == (guess is none)
-      expect verdict.mapping == (guess else none)
+      // Nothing is invented, nothing that survives is thrown away, and no doubt is needless.
+      expect verdict == expected[volume][address]
     }
 
     expect outcome.volumes[volume].lost == volume_verdicts.count(each => each.status is :lost)
@@ -241,8 +213,8 @@ fn run_drill(drill: Drill) -> List<Status> {
       == volume_verdicts.count(each => each.status is :doubtful)
   }
 
-  // A repair that doubted everything would pass all of that. But if every root is left, whatever
-  // they still lead to has to be certain.
+  // Whatever the model says, if every root is left, all that they still lead to has to be certain.
+  file = image.open("pool")
   if knows_last_commit and roots.all(root => file.read(root.block) is not none) {
     var intact = List<Place>()
     for root in roots { reachable(file, root, edit intact) }
@@ -253,10 +225,10 @@ fn run_drill(drill: Drill) -> List<Status> {
     }
   }
 
-  found.flat_map(volume => volume.map(verdict => verdict.status))
+  found
 }
 
-test "a repair is right about what's certain, and restores all that survives" (drill: Drill) {
+test "a repair is right, restores all that survives, and has no needless doubt" (drill: Drill) {
   _ = run_drill(drill)
 }
 
@@ -266,7 +238,7 @@ test "long histories come to every status" {
   var seen = Set<Status>()
   for seed in 0..24 {
     loss = Loss.all[1 + seed % 3]
-    seen.extend(run_drill(Drill {
+    found = run_drill(Drill {
       seed,
       generations: 14,
       fanout: 3 + seed % 5,
@@ -275,10 +247,39 @@ test "long histories come to every status" {
       spares_superblock: false,
       accident: :nothing,
       advice: :nothing,
-    }))
+    })
+
+    for volume in found { seen.extend(volume.map(verdict => verdict.status)) }
   }
 
   expect seen.size == 4
+}
+
+// This is the usual case. Which leaves are certain then depends on both the tally and the pointers.
+test "with the roots and a few leaves gone, only what has to be doubtful is" {
+  set_time_limit(120s)
+  var causes = Set<Text>(), partly_certain = 0
+  for seed in 0..48 {
+    found = run_drill(Drill {
+      seed,
+      generations: 14,
+      fanout: 3 + seed % 4,
+      loss: if seed < 24 { :light } else { :heavy },
+      spares_roots: false,
+      spares_superblock: false,
+      accident: :nothing,
+      advice: :nothing,
+    })
+
+    for volume in found {
+      kinds = Set.of(volume.map(verdict => Text(verdict.cause.cut(':').0)))
+      if kinds.has("-") and kinds.has("unconfirmed") { partly_certain += 1 }
+      causes.add_all(kinds)
+    }
+  }
+
+  expect causes == Set.of(["-", "superseded", "unconfirmed", "no-node", "rival-claim"])
+  expect partly_certain >= 5
 }
 
 test "a long history meets each accident, with and without the superblock and --generation" {
@@ -316,7 +317,9 @@ test "a second repair doesn't forget what the first one doubted or lost" (drill:
   Fs.files["pool"] = Fs.files["out/metadata"]
   destroy(0)
   _ = repair("pool", "again", Hints {})
-  expect verdicts("again") == verdicts("out")
+  expect verdicts("again") == verdicts("out").map(volume => volume.map(verdict => {
+    Verdict { ..verdict, cause: if verdict.cause == "-" { "-" } else { "earlier-repair" } }
+  }))
 }
 
 // A block with a good checksum may still be nonsense, if a bug wrote it.
