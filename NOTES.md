@@ -19,6 +19,11 @@
 5. No chunk ends up with two owners, unless they share it through a snapshot, and its reference
    count is the number of mappings to it.
 6. New metadata never appears half written, or without its list of losses.
+7. A repair uses only nodes whose checksum, key range and generation numbers are valid.
+8. A repair makes a few passes: one over the whole file, one over the branches and two over the
+   leaves, and it reads its scratch file twice.
+9. A repair takes little memory. It keeps a few dozen bytes for each node and a bit for each slot
+   of a leaf, but never the mappings, the reports or a table of all the chunks.
 
 ## Other rules
 - A pool has up to 504 volumes and snapshots, all of one size, and they're never deleted. Addresses,

@@ -55,7 +55,11 @@ fn Wreck.volume_verdicts(self, volume: Int, births: Map<u32, u32>) -> List<Verdi
       verdicts[span.start] = if births[mapping.chunk] > mapping.born {
         lost("rival-claim")
       } else {
-        Verdict { ..gap, status: if gap.status is :empty { :recovered } else { :doubtful }, mapping }
+        Verdict {
+          ..gap,
+          status: if gap.status is :empty { :recovered } else { :doubtful },
+          mapping,
+        }
       }
     }
   }
@@ -77,7 +81,9 @@ fn Wreck.latest_births(self) -> Map<u32, u32> {
   births
 }
 
-fn spans_in(each: Block) -> List<Span> { if each.body is :leaf(_, spans) { spans } else { [] } }
+fn spans_in(each: Block) -> List<Span> {
+  if each.body is :leaf(_, spans) { spans } else { [] }
+}
 
 // The leaves of the volume's last tree that nobody has reason to doubt. The volume's last change
 // has to be known. Then it's all of them if each is accounted for, and otherwise those that

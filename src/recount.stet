@@ -44,17 +44,23 @@ fn Filed.of(record: [u8]) -> Filed {
   Filed { chunk: record.load_le32(0), terms, ticket: ticket_and_role / 4 }
 }
 
+// This balances a window's table against the buckets' pages, so that both grow with the square root
+// of the pool's size.
+pub fn window_bits(chunk_count: u32) -> Int { chunk_count.bit_width() / 2 + 4 }
+
 // A window has `1 << window_bits` chunks.
 pub type Claims { spill: Spill, chunk_count: u32, window_bits: Int, has_doubts: Bool = false }
 
 // Collects the claims of the planned pieces. `plans` has a list of them for each volume.
 pub fn collect(file: Image, survey: Survey, plans: [List<Piece>], take scratch: io.File) -> Claims {
-  // This balances a window's table against the buckets' pages, so that both grow with the square
-  // root of the pool's size.
   chunk_count = survey.commit.geometry.chunk_count
-  window_bits = chunk_count.bit_width() / 2 + 4
-  windows = Int(chunk_count).ceil_div(1 << window_bits)
-  var claims = Claims { spill: Spill(scratch, windows, record_size), chunk_count, window_bits }
+  bits = window_bits(chunk_count)
+  windows = Int(chunk_count).ceil_div(1 << bits)
+  var claims = Claims {
+    spill: Spill(scratch, windows, record_size),
+    chunk_count,
+    window_bits: bits,
+  }
 
   var wholly_used = BitSet.new()
   for pieces in plans {

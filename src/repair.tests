@@ -12,8 +12,6 @@ import ./simulation { Workload }
 
 with Fs, Disk, FileInfo, FileControl = FakeDisk.new()
 
-const volume_size = 40
-
 data Drill {
   seed: Int,
   generations: Generations,
@@ -41,25 +39,31 @@ table Loss | percent: Int {
   ruinous  | 70
 }
 
+// A repair settles a small pool's chunks in one window, and a wide pool's in four.
+table Scale | volume_size: u32 | chunks: u32 | requests: u32 {
+  small     | 40               | 200         | 3
+  wide      | 1200             | 2000        | 40
+}
+
 fn destroy(number: Int) { Fs.files["pool"][number * block_size + 70] ^= 1 }
 
 // Saves a simulated pool, and returns each volume's true map.
-fn simulate_pool(drill: Drill) -> List<List<Mapping?>> {
+fn simulate_pool(drill: Drill, scale: Scale = :small) -> List<List<Mapping?>> {
   workload = Workload {
     seed: drill.seed,
     volumes: 2,
     snapshots: 2,
-    size: volume_size,
-    chunks: 200,
+    size: scale.volume_size,
+    chunks: scale.chunks,
     generations: drill.generations,
-    requests: 3,
+    requests: scale.requests,
     fanout: drill.fanout,
   }
 
   var pool = simulation.Pool(workload)
   image.save("pool", (edit draft) => pool.run(edit draft))
   pool.trees.map(tree => {
-    var truth = List<Mapping?>.filled(volume_size, none)
+    var truth = List<Mapping?>.filled(scale.volume_size, none)
     tree.each_span(span => { truth[span.start] = span.mapping })
     truth
   })
@@ -120,7 +124,7 @@ fn verdicts(folder: Path) -> List<List<Verdict>> {
   _ = pool.check()
   var volumes = List.filled_by(pool.commit.volume_count, volume => {
     gap = Verdict { status: :empty, mapping: none, cause: "" }
-    var found = List.filled(volume_size, gap)
+    var found = List.filled(pool.commit.geometry.volume_size, gap)
     pool.each_span(volume, span => {
       found[span.start..span.end].fill(Verdict {
         ..gap,
@@ -170,9 +174,9 @@ fn roots_of(file: Image) -> List<Pointer> {
 }
 
 // Runs a drill, and returns the verdict on each address of each volume.
-fn run_drill(drill: Drill) -> List<List<Verdict>> {
+fn run_drill(drill: Drill, scale: Scale = :small) -> List<List<Verdict>> {
   Fs.files.clear()
-  truth = simulate_pool(drill)
+  truth = simulate_pool(drill, scale)
   roots = roots_of(image.open("pool"))
   blocks = whole_blocks()
   survivors = inflict(drill, blocks)
@@ -198,6 +202,8 @@ fn run_drill(drill: Drill) -> List<List<Verdict>> {
 
   expected = wreck.verdicts()
   expect found.size == expected.size
+  chunks = expected.flat_map(volume => volume.filter_map(verdict => verdict.mapping?.chunk))
+  expect outcome.used_chunks == Set.of(chunks).size
   for volume, volume_verdicts in found {
     for address, verdict in volume_verdicts {
       // Whatever is reported as certain is true.
@@ -299,6 +305,27 @@ test "a long history meets each accident, with and without the superblock and --
   })
 }
 
+test "a pool of several windows agrees with the model, in its doubts and its lost rival claims" {
+  set_time_limit(120s)
+  seed = each(0..6)
+  drill = Drill {
+    seed,
+    generations: 14,
+    fanout: 12,
+    loss: :heavy,
+    spares_roots: false,
+    spares_superblock: false,
+    accident: if seed < 4 { :nothing } else { :last_nodes },
+    advice: :nothing,
+  }
+
+  found = run_drill(drill, :wide).flat_map(volume => volume)
+  doubted = found.filter(verdict => verdict.status is :doubtful)
+  chunks = doubted.filter_map(verdict => verdict.mapping?.chunk)
+  expect Set.of(chunks.map(chunk => chunk >> recount.window_bits(Scale.wide.chunks))).size >= 3
+  expect found.any(verdict => verdict.cause == "rival-claim")
+}
+
 test "losing the superblock and every branch loses nothing" (drill: Drill) {
   truth = simulate_pool(drill)
   file = image.open("pool")
@@ -330,7 +357,7 @@ test "forged blocks can't make a repair crash, or save an inconsistent pool" (dr
     at = rng.below(Fs.files["pool"].size / block_size) * block_size
     field = [13, 14, 32, 36, 38, 40, 48, 56, 60, 64, 68, 72, 76, 80, 84, 88][rng.below(16)]
     var bytes = copy Fs.files["pool"][at..at + block_size]
-    bytes[field] = u8(rng.below(if rng.chance(0.5) { 4 } else { volume_size }))
+    bytes[field] = u8(rng.below(if rng.chance(0.5) { 4 } else { Scale.small.volume_size }))
     bytes.store_le32(0, crc.crc32c(0, bytes[4..]))
     Fs.files["pool"][at..at + block_size].copy_from(bytes)
   }

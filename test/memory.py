@@ -1,0 +1,38 @@
+#!/usr/bin/env python3
+"""A repair takes less than a byte of memory for each mapping, so it can't be keeping them."""
+
+import os
+import re
+import shutil
+import subprocess
+import sys
+
+PROGRAM = os.environ["PROGRAM"]
+
+
+def run(arguments):
+    return subprocess.run([PROGRAM, *arguments.split()], stdout=subprocess.PIPE, text=True, check=True).stdout
+
+
+def peak_bytes(arguments, exit_code):
+    child = subprocess.Popen([PROGRAM, *arguments.split()], stdout=subprocess.DEVNULL)
+    _, status, usage = os.wait4(child.pid, 0)
+    assert os.waitstatus_to_exitcode(status) == exit_code, (arguments, status)
+    return usage.ru_maxrss * (1 if sys.platform == "darwin" else 1024)
+
+
+# Any child starts with some memory, which depends on the machine and on this script's own size.
+baseline = peak_bytes("--help", exit_code=0)
+
+run("generate -o pool --size 6000000 --chunks 20000000 --generations 40 --requests 300")
+mappings = int(re.search(r"([\d,]+) mappings", run("check pool"))[1].replace(",", ""))
+assert mappings > 10_000_000
+
+# With no label left, every mapping is doubtful, and every stale leaf is read as a witness.
+labels = " ".join(f"--block {4**power}" for power in range(9))
+for damage in ["--roots --percent 2", f"--roots --percent 10 {labels}"]:
+    run(f"damage pool -o bad {damage}")
+    used = peak_bytes("repair bad -o out", exit_code=1) - baseline
+    assert used < mappings, f"after {damage}, {mappings} mappings took {used} bytes"
+    os.remove("bad")
+    shutil.rmtree("out")
