@@ -161,6 +161,64 @@ fn store_span(edit bytes: [u8; block_size], at: Size, span: Span) {
   bytes.store_le32(at + 12, u32(Int(span.status)))
 }
 
+// A block's key ranges and generation numbers make sense.
+pub spec fn is_valid(found: Block) -> Bool {
+  found.commit.generation >= 1
+    and 1 <= found.commit.volume_count <= max_volumes
+    and is_valid_body(found.commit, found.body)
+}
+
+pub spec fn is_valid_body(commit: Commit, body: Body) -> Bool {
+  match body {
+    :superblock(superblock) => superblock.roots.size == commit.volume_count
+      and every root in superblock.roots { 1 <= root.generation <= commit.generation }
+    :label => true
+    :counts(first_chunk, counts) => first_chunk + counts.size <= commit.geometry.chunk_count
+    :branch(place, children) => is_valid_branch(commit, place, children)
+    :leaf(place, spans) => is_valid_leaf(commit, place, spans)
+  }
+}
+
+// A node describes some addresses, of a volume that there was at its commit.
+pub spec fn is_valid_place(commit: Commit, place: Place) -> Bool {
+  place.volume < commit.volume_count and place.low < place.high <= commit.geometry.volume_size
+}
+
+// The children divide up the branch's range, and none is newer than it.
+pub spec fn is_valid_branch(commit: Commit, place: Place, children: [Child]) -> Bool {
+  is_valid_place(commit, place)
+    and place.level > 0
+    and 1 <= children.size <= max_fanout
+    and children[0].low == place.low
+    and (every i in 1..children.size { children[i - 1].low < children[i].low })
+    and every child in children {
+      child.low < place.high and 1 <= child.pointer.generation <= commit.generation
+    }
+}
+
+// The spans are in order, apart from each other and inside the leaf's range.
+pub spec fn is_valid_leaf(commit: Commit, place: Place, spans: [Span]) -> Bool {
+  is_valid_place(commit, place)
+    and place.level == 0
+    and spans.size <= max_fanout
+    and (every j in 0..spans.size {
+      every i in 0..j { spans[i].end <= spans[j].start }
+    })
+    and every span in spans {
+      place.low <= span.start and span.end <= place.high and is_valid_span(commit, span)
+    }
+}
+
+// A mapping has one address, and a chunk of the pool that was allocated no later than its leaf was
+// written. A span without one marks what an earlier repair doubted or lost.
+pub spec fn is_valid_span(commit: Commit, span: Span) -> Bool {
+  mapping = span.mapping else return span.start < span.end and span.status is :doubtful | :lost
+  span.end == span.start + 1
+    and span.status is :recovered | :doubtful
+    and mapping.chunk < commit.geometry.chunk_count
+    and 1 <= mapping.born <= commit.generation
+}
+
 // Reads the block that was found at this number. Returns none unless its checksum, its key ranges
 // and its generation numbers are all valid.
 pub fn decode(number: u32, bytes: [u8]) -> Block? {
@@ -170,6 +228,8 @@ pub fn decode(number: u32, bytes: [u8]) -> Block? {
       and bytes.load_le32(0) == crc.crc32c(0, bytes[4..])
       and bytes.load_le32(8) == number
   }
+
+  claim if result is some(found) { is_valid(found) }
 
   if bytes.size != block_size { return none }
   if bytes.load_le32(4) != magic or bytes.load_le32(8) != number { return none }
@@ -230,6 +290,7 @@ fn load_pointer(bytes: [u8], at: Size, commit: Commit) -> Pointer? {
 
 fn load_superblock(bytes: [u8], commit: Commit, item_count: u16) -> Body? {
   require bytes.size == block_size
+  claim if result is some(body) { is_valid_body(commit, body) }
 
   if item_count > max_volumes or item_count != commit.volume_count { return none }
   var roots = List<Pointer>()
@@ -246,6 +307,7 @@ fn load_superblock(bytes: [u8], commit: Commit, item_count: u16) -> Body? {
 
 fn load_counts(bytes: [u8], commit: Commit, item_count: u16) -> Body? {
   require bytes.size == block_size
+  claim if result is some(body) { is_valid_body(commit, body) }
 
   first_chunk = bytes.load_le32(56)
   if item_count > counts_per_block { return none }
@@ -255,15 +317,17 @@ fn load_counts(bytes: [u8], commit: Commit, item_count: u16) -> Body? {
   :counts(first_chunk, counts)
 }
 
-// The children have to divide up the whole of the branch's range.
 fn load_branch(bytes: [u8], commit: Commit, item_count: u16) -> Body? {
   require bytes.size == block_size
+  claim if result is some(body) { is_valid_body(commit, body) }
 
   place = try load_place(bytes, commit)
   if place.level == 0 or item_count == 0 or item_count > max_fanout { return none }
 
   var children = List<Child>()
   for i in 0..Int(item_count) {
+    invariant children.size == i and (i == 0 or is_valid_branch(commit, place, children))
+
     at = header_size + 12 * i
     low = bytes.load_le32(at + 8)
     is_in_order = if children.last() is some(last) { last.low < low } else { low == place.low }
@@ -274,9 +338,9 @@ fn load_branch(bytes: [u8], commit: Commit, item_count: u16) -> Body? {
   :branch(place, children)
 }
 
-// The spans have to be in order, apart from each other and inside the leaf's range.
 fn load_leaf(bytes: [u8], commit: Commit, item_count: u16) -> Body? {
   require bytes.size == block_size
+  claim if result is some(body) { is_valid_body(commit, body) }
 
   place = try load_place(bytes, commit)
   if place.level != 0 or item_count > max_fanout { return none }
@@ -284,6 +348,9 @@ fn load_leaf(bytes: [u8], commit: Commit, item_count: u16) -> Body? {
   var spans = List<Span>(), covered = place.low
   spans.reserve(item_count)
   for i in 0..Int(item_count) {
+    invariant spans.size == i and is_valid_leaf(commit, place, spans)
+    invariant place.low <= covered and every each in spans { each.end <= covered }
+
     span = try load_span(bytes, header_size + 16 * i, commit)
     if span.start < covered or span.end > place.high { return none }
     covered = span.end
