@@ -5,7 +5,7 @@ import ./block { Block, Commit, Geometry }
 import ./image { Image }
 
 // A node: where it is, when it was written, and the addresses `low..high` that it describes.
-pub data Sighting { block: u32, generation: u32, low: u32, high: u32 }
+pub data Sighting { block: u32, generation: u32, low: u32, high: u32 } where low < high
 
 // What survives of one volume's tree, in all its generations.
 pub data Remains {
