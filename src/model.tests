@@ -3,6 +3,7 @@
 // the pool as it was before the damage, so it just looks at which of its nodes are left.
 
 import ./block { Block, Mapping, Pointer, Span, Status }
+import ./truth { TrueVolume, Truth }
 
 // What a repair says of one address. The cause is worded as in ranges.txt.
 pub data Verdict { status: Status, mapping: Mapping?, cause: Text }
@@ -22,6 +23,21 @@ pub fn Wreck.knows_last_commit(self) -> Bool {
     some(told) => told == last and @survivors.any((_, each) => each.commit.generation == last)
     none => @survivors.any((_, each) => each.body is :label | :superblock(_))
   }
+}
+
+// Reads the pool's last commit from the blocks as they were before the damage.
+pub fn Wreck.truth(self) -> Truth {
+  volumes = @roots().map(root => {
+    in_use = @nodes_below(root, past_damage: true)
+    var generations = List<u32>()
+    for node in in_use {
+      if @before[node.block].body is :leaf(place, _) { generations.grow_to(place.high, node.generation) }
+    }
+
+    TrueVolume { last_change: root.generation, in_use, generations }
+  })
+
+  Truth { commit: @before[0].commit, volumes }
 }
 
 // Returns a verdict for each address of each volume that left a trace.

@@ -326,6 +326,14 @@ test "a pool of several windows agrees with the model, in its doubts and its los
   expect found.any(verdict => verdict.cause == "rival-claim")
 }
 
+test "every block of a simulated pool keeps the rules that the proofs assume" (drill: Drill) {
+  _ = simulate_pool(drill)
+  wreck = Wreck { before: whole_blocks(), survivors: Map(), generation: none }
+  truth = wreck.truth()
+  claim truth.is_coherent()
+  claim every number, found in wreck.before { truth.allows(u32(number), found) }
+}
+
 test "losing the superblock and every branch loses nothing" (drill: Drill) {
   truth = simulate_pool(drill)
   file = image.open("pool")
