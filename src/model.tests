@@ -31,7 +31,9 @@ pub fn Wreck.truth(self) -> Truth {
     in_use = @nodes_below(root, past_damage: true)
     var generations = List<u32>()
     for node in in_use {
-      if @before[node.block].body is :leaf(place, _) { generations.grow_to(place.high, node.generation) }
+      if @before[node.block].body is :leaf(place, _) {
+        generations.grow_to(place.high, node.generation)
+      }
     }
 
     TrueVolume { last_change: root.generation, in_use, generations }

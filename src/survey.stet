@@ -1,8 +1,9 @@
 // The first pass of a repair, which reads every block and keeps 16 bytes about each valid node.
 
 import system
-import ./block { Block, Commit, Geometry }
+import ./block { Block, Commit, Geometry, Place, Pointer }
 import ./image { Image }
+import ./truth { TrueVolume, Truth }
 
 // A node: where it is, when it was written, and the addresses `low..high` that it describes.
 pub data Sighting { block: u32, generation: u32, low: u32, high: u32 } where low < high
@@ -12,6 +13,34 @@ pub data Remains {
   levels: List<List<Sighting>> = [[]],  // Leaves come first. Each level is in order of block.
   generation: u32 = 0,  // The latest generation that's known to have changed the volume.
   tally: u64? = none,  // The tally at that generation, if any of its nodes survives.
+}
+
+pub spec fn Sighting.pointer(self) -> Pointer { Pointer { block: @block, generation: @generation } }
+
+// The remains may make a volume seem older than it is, but all that they do say is true.
+pub spec fn Remains.fits(self, volume: TrueVolume) -> Bool {
+  @generation <= volume.last_change
+    and (@generation < volume.last_change
+      or @tally is none
+      or (@tally is some(tally) and tally == volume.generations.sum()))
+    and @levels.size >= 1
+    and (every leaf in @levels[0] { volume.allows_leaf(leaf.pointer(), leaf.low, leaf.high) })
+    and every level in @levels {
+      every node in level {
+        node.generation < volume.last_change or volume.in_use.has(node.pointer())
+      }
+    }
+}
+
+// Each node is in a block before `end`, and no two are in the same one.
+pub spec fn Remains.lies_before(self, end: Int) -> Bool {
+  every level in @levels {
+    every node in level {
+      node.block < end and every other_level in @levels {
+        every other in other_level { other.block != node.block or other == node }
+      }
+    }
+  }
 }
 
 // What the crew knows and the blocks may not show.
@@ -25,6 +54,19 @@ pub data Survey {
   blocks: Int,
   damaged_blocks: Int,
   foreign_blocks: Int,
+  evidence: ProofOnly<List<(u32, Block)>>,  // The pool's valid blocks, with their numbers.
+}
+
+// All that the survey says is true of the pool.
+pub spec fn Survey.fits(self, truth: Truth) -> Bool {
+  truth.is_coherent()
+    and (not @is_last_commit or (@commit == truth.commit and @volumes.size == truth.volumes.size))
+    and all_fit(@volumes, truth)
+}
+
+spec fn all_fit(volumes: [Remains], truth: Truth) -> Bool {
+  volumes.size <= truth.volumes.size
+    and every i, remains in volumes { remains.fits(truth.volumes[i]) }
 }
 
 pub data Candidate { first_block: u32, blocks: Int }
@@ -56,21 +98,66 @@ type Finds {
   labeled_generation: u32 = 0,
   has_superblock: Bool = false,
   volumes: List<Remains> = [],
+  evidence: ProofOnly<List<(u32, Block)>> = proof_only([]),
+}
+  claim every each in @evidence { each.1.commit.geometry == @newest.geometry }
+  claim @newest.volume_count <= @volumes.size
+  claim every truth: Truth {
+    if truth.allows_all(@evidence) { @fits(truth) }
+  }
+
+// A generation of 0 stands for no block yet.
+spec fn Finds.fits(self, truth: Truth) -> Bool {
+  (@newest.generation == 0
+      or @newest.generation < truth.commit.generation
+      or @newest == truth.commit)
+    and (@labeled_generation == 0 or @labeled_generation == truth.commit.generation)
+    and all_fit(@volumes, truth)
+}
+
+fn Finds.new(geometry: Geometry, first_block: u32) -> Finds {
+  Finds {
+    candidate: Candidate { first_block, blocks: 0 },
+    newest: Commit { geometry, generation: 0, volume_count: 0, clock: 0 },
+  }
 }
 
 pub fn scan(file: Image, hints: Hints) -> Survey {
+  claim if succeeds {
+    every each in result.evidence { each.1.commit.geometry == result.commit.geometry }
+  }
+
+  claim if succeeds {
+    every remains in result.volumes { remains.lies_before(result.blocks) }
+  }
+
+  // Whichever blocks survive, the survey is true of the pool, unless --generation is too low.
+  claim every truth: Truth {
+    if succeeds
+        and truth.is_coherent()
+        and truth.allows_all(result.evidence)
+        and (hints.generation else truth.commit.generation) >= truth.commit.generation {
+      result.fits(truth)
+    }
+  }
+
   var pools = Map<Geometry, Finds>(), blocks = 0, damaged_blocks = 0
   var chosen: Geometry? = none
   file.each_block((number, bytes) => {
+    invariant every geometry, finds in pools {
+      finds.newest.geometry == geometry and finds.newest.generation >= 1
+    }
+
+    invariant every _, finds in pools {
+      every remains in finds.volumes { remains.lies_before(blocks) }
+    }
+
+    prove number == blocks
     blocks += 1
     if block.decode(number, bytes) is some(found) {
-      if number == (hints.pool_at else 0) { chosen = found.commit.geometry }
-      first = Finds {
-        candidate: Candidate { first_block: number, blocks: 0 },
-        newest: found.commit,
-      }
-
-      pools.get_or_insert(found.commit.geometry, first).note(number, found)
+      geometry = found.commit.geometry
+      if number == (hints.pool_at else 0) { chosen = geometry }
+      pools.get_or_insert(geometry, Finds(geometry, number)).note(number, found)
     } else {
       damaged_blocks += 1
     }
@@ -88,6 +175,7 @@ pub fn scan(file: Image, hints: Hints) -> Survey {
     blocks,
     damaged_blocks,
     foreign_blocks: blocks - damaged_blocks - finds.candidate.blocks,
+    evidence: finds.evidence,
     volumes: take finds.volumes,
   }
 }
@@ -104,31 +192,64 @@ fn only_pool(pools: Map<Geometry, Finds>, hints: Hints) -> Geometry {
 }
 
 fn Finds.note(edit self, number: u32, found: Block) {
+  proved require block.is_valid(found) and found.commit.geometry == @newest.geometry
+  claim @evidence == old @evidence + [(number, found)]
+  claim @newest.geometry == old @newest.geometry and @newest.generation >= 1
+  claim if every remains in old @volumes { remains.lies_before(number) } {
+    every remains in @volumes { remains.lies_before(number + 1) }
+  }
+
   generation = found.commit.generation
+  @evidence = proof_only(@evidence + [(number, found)])
   @candidate.blocks += 1
   if generation > @newest.generation { @newest = found.commit }
-  while @volumes.size < found.commit.volume_count { @volumes.push(Remains {}) }
+  if found.body is :superblock(_) { @has_superblock = true }
+  if found.body is :superblock(_) | :label {
+    @labeled_generation = max(@labeled_generation, generation)
+  }
 
+  @volumes.grow_to(found.commit.volume_count, Remains {})
   match found.body {
-    :superblock(superblock) => {
-      @has_superblock = true
-      @labeled_generation = max(@labeled_generation, generation)
-      for volume, root in superblock.roots { @volumes[volume].note_change(root.generation, none) }
-    }
-    :label => @labeled_generation = max(@labeled_generation, generation)
-    :counts(_, _) => {}  // They're counted afresh.
-    :branch(place, _) | :leaf(place, _) => {
-      edit remains = @volumes[place.volume]
-      remains.note_change(generation, place.tally)
-      while remains.levels.size <= place.level { remains.levels.push([]) }
-      remains.levels[place.level].push(Sighting {
-        block: number,
-        generation,
-        low: place.low,
-        high: place.high,
-      })
+    :superblock(superblock) => note_roots(edit @volumes, superblock.roots)
+    :label | :counts(_, _) => {}  // References are counted afresh.
+    :branch(place, _) | :leaf(place, _) =>
+      @volumes[place.volume].note_node(number, generation, place)
+  }
+}
+
+fn note_roots(edit volumes: List<Remains>, roots: [Pointer]) {
+  require roots.size <= volumes.size
+  claim volumes.size == old volumes.size
+  claim every i, remains in volumes { remains.levels == (old volumes)[i].levels }
+  claim every truth: Truth {
+    if all_fit(old volumes, truth)
+        and every i, root in roots { root.generation == truth.volumes[i].last_change } {
+      all_fit(volumes, truth)
     }
   }
+
+  for volume, root in roots { volumes[volume].note_change(root.generation, none) }
+}
+
+fn Remains.note_node(edit self, number: u32, generation: u32, place: Place) {
+  claim if (old self).lies_before(number) { @lies_before(number + 1) }
+  claim every volume: TrueVolume {
+    node = Pointer { block: number, generation }
+    if (old self).fits(volume)
+        and volume.allows_node(node, place)
+        and (place.level > 0 or volume.allows_leaf(node, place.low, place.high)) {
+      @fits(volume)
+    }
+  }
+
+  @note_change(generation, place.tally)
+  @levels.grow_to(Int(place.level) + 1, [])
+  @levels[place.level].push(Sighting {
+    block: number,
+    generation,
+    low: place.low,
+    high: place.high,
+  })
 }
 
 fn Remains.note_change(edit self, generation: u32, tally: u64?) {
@@ -142,6 +263,21 @@ fn Remains.note_change(edit self, generation: u32, tally: u64?) {
 // it. A trace can only make a volume seem older than it is, so if the volumes' generations add up
 // to the pool's clock, each of them is exact.
 pub fn Survey.is_up_to_date(self, volume: Size) -> Bool {
+  claim every truth: Truth {
+    if result and @fits(truth) {
+      @volumes[volume].generation == truth.volumes[volume].last_change
+    }
+  }
+
+  // It has no doubt if the last commit is known, and so is each volume's last change.
+  claim every truth: Truth {
+    if @is_last_commit
+        and @fits(truth)
+        and every i, remains in @volumes { remains.generation == truth.volumes[i].last_change } {
+      result
+    }
+  }
+
   @is_last_commit
     and (@volumes[volume].generation == @commit.generation
       or @volumes.sum(remains => Int(remains.generation)) == i128(@commit.clock))

@@ -24,6 +24,10 @@ pub spec fn Truth.is_coherent(self) -> Bool {
     }
 }
 
+pub spec fn Truth.allows_all(self, blocks: [(u32, Block)]) -> Bool {
+  every each in blocks { @allows(each.0, each.1) }
+}
+
 // Whether the pool could have left this block here. Labels and the superblock are never stale.
 pub spec fn Truth.allows(self, number: u32, found: Block) -> Bool {
   is_last = found.commit == @commit
@@ -32,10 +36,9 @@ pub spec fn Truth.allows(self, number: u32, found: Block) -> Bool {
 
   node = Pointer { block: number, generation: found.commit.generation }
   match found.body {
-    :superblock(superblock) => is_last
-      and every i, root in superblock.roots {
-        i < @volumes.size and root.generation == @volumes[i].last_change
-      }
+    :superblock(superblock) => is_last and every i, root in superblock.roots {
+      i < @volumes.size and root.generation == @volumes[i].last_change
+    }
     :label => is_last
     :counts(_, _) => true
     :branch(place, children) => @volumes.get(place.volume) is some(volume)
@@ -55,7 +58,12 @@ pub spec fn TrueVolume.allows_node(self, node: Pointer, place: Place) -> Bool {
 }
 
 // The children of a node that's in use are in use, and a branch only names leaves that there were.
-pub spec fn TrueVolume.allows_children(self, node: Pointer, place: Place, children: [Child]) -> Bool {
+pub spec fn TrueVolume.allows_children(
+  self,
+  node: Pointer,
+  place: Place,
+  children: [Child],
+) -> Bool {
   every i, child in children {
     high = if i + 1 < children.size { children[i + 1].low } else { place.high }
     (not @in_use.has(node) or @in_use.has(child.pointer))
