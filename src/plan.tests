@@ -74,4 +74,8 @@ test "a node that has changed since the scan is noticed" {
     reason: :changed,
     ..,
   }
+
+  branch_sighting = Sighting { block: 8, generation: 2, low: 0, high: 30 }
+  expect children_of(file, branch_sighting, 1).size == 3
+  expect children_of(file, branch_sighting, 2) fails io.Error { reason: :changed, .. }
 }

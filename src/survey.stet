@@ -32,14 +32,25 @@ pub spec fn Remains.fits(self, volume: TrueVolume) -> Bool {
     }
 }
 
-// Each node is in a block before `end`, and no two are in the same one.
-pub spec fn Remains.lies_before(self, end: Int) -> Bool {
+// They fit the volume, and have its last change.
+pub spec fn Remains.is_exact(self, volume: TrueVolume) -> Bool {
+  @fits(volume) and @generation == volume.last_change
+}
+
+// No two nodes are in the same block, so a block's number says which is meant.
+pub spec fn Remains.is_apart(self) -> Bool {
   every level in @levels {
     every node in level {
-      node.block < end and every other_level in @levels {
+      every other_level in @levels {
         every other in other_level { other.block != node.block or other == node }
       }
     }
+  }
+}
+
+spec fn Remains.lies_before(self, end: Int) -> Bool {
+  @is_apart() and every level in @levels {
+    every node in level { node.block < end }
   }
 }
 
@@ -128,7 +139,7 @@ pub fn scan(file: Image, hints: Hints) -> Survey {
   }
 
   claim if succeeds {
-    every remains in result.volumes { remains.lies_before(result.blocks) }
+    every remains in result.volumes { remains.is_apart() }
   }
 
   // Whichever blocks survive, the survey is true of the pool, unless --generation is too low.
