@@ -201,12 +201,16 @@ pub spec fn is_valid_leaf(commit: Commit, place: Place, spans: [Span]) -> Bool {
   is_valid_place(commit, place)
     and place.level == 0
     and spans.size <= max_fanout
-    and (every j in 0..spans.size {
-      every i in 0..j { spans[i].end <= spans[j].start }
-    })
+    and are_in_order(spans)
     and every span in spans {
       place.low <= span.start and span.end <= place.high and is_valid_span(commit, span)
     }
+}
+
+pub spec fn are_in_order(spans: [Span]) -> Bool {
+  every j in 0..spans.size {
+    every i in 0..j { spans[i].end <= spans[j].start }
+  }
 }
 
 // A mapping has one address, and a chunk of the pool that was allocated no later than its leaf was

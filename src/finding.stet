@@ -55,9 +55,26 @@ fn lost(start: u32, end: u32, cause: Cause) -> Finding {
 
 // Passes on findings that cover the piece, in order.
 pub fn each_finding(file: Image, piece: Piece, losers: Losers, visit: fn(Finding) fails io.Error) {
+  // It only judges what the piece's own leaf says of the piece's own addresses.
+  claim before judge(span, source, has_lost_chunk) {
+    piece.source == source
+      and piece.low <= span.start < span.end <= piece.high
+      and last plan.spans_of(_, leaf) returned spans
+      and leaf == source.leaf
+      and ((is_gap(span, spans) and not has_lost_chunk) or any slot, whole in spans {
+        is_part(span, whole) and has_lost_chunk == losers.has(leaf, slot)
+      })
+  }
+
   source = piece.source else return visit(lost(piece.low, piece.high, :no_node))
   var covered = piece.low
-  for slot, span in plan.spans_of(file, source.leaf) {
+  spans = plan.spans_of(file, source.leaf)
+  for slot, span in spans {
+    invariant piece.low <= covered
+    invariant every earlier in spans[..slot] {
+      earlier.end <= covered or covered >= piece.high or earlier.start >= piece.high
+    }
+
     start = max(span.start, piece.low)
     end = min(span.end, piece.high)
     if start >= end { continue }
@@ -70,3 +87,19 @@ pub fn each_finding(file: Image, piece: Piece, losers: Losers, visit: fn(Finding
 }
 
 fn empty(start: u32, end: u32) -> Span { Span { start, end, status: :empty, mapping: none } }
+
+spec fn is_gap(span: Span, spans: [Span]) -> Bool {
+  span.status is :empty
+    and span.mapping is none
+    and every other in spans { other.end <= span.start or span.end <= other.start }
+}
+
+// A mapping keeps its address, since it can't be cut.
+spec fn is_part(span: Span, whole: Span) -> Bool {
+  span == whole
+    or (span.mapping is none
+      and whole.mapping is none
+      and span.status == whole.status
+      and whole.start <= span.start
+      and span.end <= whole.end)
+}

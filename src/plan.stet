@@ -79,6 +79,16 @@ spec fn allows_branches_read(volume: TrueVolume) -> Bool {
 }
 
 pub fn spans_of(file: Image, leaf: Sighting) -> List<Span> {
+  claim if succeeds {
+    block.are_in_order(result) and result.size <= block.max_fanout
+  }
+
+  claim if succeeds {
+    every span in result {
+      span.start < span.end and (span.mapping is none or span.end == span.start + 1)
+    }
+  }
+
   :leaf(_, spans) = take reread(file, leaf) else fail file.error(:changed)
   spans
 }
