@@ -10,7 +10,8 @@ import ./image { Image }
 import ./plan { Piece }
 import ./spill { Spill }
 import ./survey { Sighting, Survey }
-import ./title { Claim, Role, Title }
+import ./title { Claim, Role }
+import ./window { Filed, Window }
 
 // The mappings that lost their chunks, each known by its leaf and its position there.
 pub type Losers { tickets: BitSet = BitSet.new() }
@@ -21,21 +22,27 @@ pub fn Losers.has(self, leaf: Sighting, slot: Size) -> Bool { @tickets.has(ticke
 
 fn ticket(leaf: Sighting, slot: Size) -> Size { Int(leaf.block) * block.max_fanout + slot }
 
+// No two mappings have the same ticket.
+pub proof fn tickets_differ(a: Sighting, a_slot: Size, b: Sighting, b_slot: Size) {
+  require a_slot < block.max_fanout, b_slot < block.max_fanout
+  claim (ticket(a, a_slot) == ticket(b, b_slot)) == (a.block == b.block and a_slot == b_slot)
+}
+
 // A spilled claim is its chunk, address and birth in 4 bytes each, and 8 of ticket and role.
 const record_size = 20
 
-type Filed { chunk: u32, terms: Claim, ticket: Size }
+fn to_record(filed: Filed) -> [u8; record_size] {
+  claim from_record(result) == filed
 
-fn Filed.record(self) -> [u8; record_size] {
   var record = [u8(0); record_size]
-  record.store_le32(0, @chunk)
-  record.store_le32(4, @terms.address)
-  record.store_le32(8, @terms.born)
-  record.store_le64(12, u64(@ticket * 4 + Int(@terms.role)))
+  record.store_le32(0, filed.chunk)
+  record.store_le32(4, filed.terms.address)
+  record.store_le32(8, filed.terms.born)
+  record.store_le64(12, u64(filed.ticket * 4 + Int(filed.terms.role)))
   record
 }
 
-fn Filed.of(record: [u8]) -> Filed {
+fn from_record(record: [u8]) -> Filed {
   require record.size == record_size
 
   ticket_and_role = Int(record.load_le64(12))
@@ -97,7 +104,7 @@ fn Claims.add_leaf(edit self, file: Image, leaf: Sighting, low: u32, high: u32, 
     terms = Claim { address: span.start, born: mapping.born, role: role_of(span, role) }
     if terms.role is :doubtful { @has_doubts = true }
     filed = Filed { chunk: mapping.chunk, terms, ticket: ticket(leaf, slot) }
-    @spill.add(mapping.chunk >> @window_bits, filed.record())
+    @spill.add(mapping.chunk >> @window_bits, to_record(filed))
   }
 }
 
@@ -109,33 +116,68 @@ fn role_of(span: Span, leaf_role: Role) -> Role {
 // Settles every claim. It passes `save_counts` the first chunk and the reference counts of each
 // window that has any claims, in order.
 pub fn Claims.settle(take self, save_counts: fn(u32, [u16]) fails io.Error) -> Losers {
-  window = 1 << @window_bits
-  var losers = Losers()
-  var titles = List.filled(window, Title.new())
-  var counts = List.filled(window, u16(0))
-  for first in 0..Int(@chunk_count) by window {
-    bucket = first / window
-    if @spill.is_empty(bucket) { continue }
-    titles.fill(Title.new())
-    counts.fill(0)
-
-    @spill.each_record(bucket, record => {
-      filed = Filed.of(record)
-      titles[filed.chunk - first] = titles[filed.chunk - first].after(filed.terms)
-    })
-
-    @spill.each_record(bucket, record => {
-      filed = Filed.of(record)
-      if filed.terms.role is :witness { return }
-      if titles[filed.chunk - first].honors(filed.terms) {
-        counts[filed.chunk - first] += 1
-      } else {
-        losers.tickets.add(filed.ticket)
-      }
-    })
-
-    save_counts(u32(first), counts.first_items(@chunk_count - first))
+  size = 1 << @window_bits
+  var losers = Losers(), chunks = Window(size)
+  for first in 0..Int(@chunk_count) by size {
+    if @spill.is_empty(first / size) { continue }
+    @settle_window(u32(first), edit chunks, edit losers)
+    save_counts(chunks.first, chunks.counts.first_items(@chunk_count - first))
   }
 
   losers
+}
+
+fn Claims.settle_window(self, first: u32, edit chunks: Window, edit losers: Losers) {
+  claim chunks.first == first
+
+  // If the scratch file gives the same claims both times, each chunk's count is the number of
+  // mappings that keep it, and the new losers are exactly those that don't.
+  claim if succeeds and chunks.judged == chunks.heard {
+    every i, count in chunks.counts {
+      count == chunks.heard.count(
+        filed => filed.chunk == first + i and window.keeps_chunk(filed, chunks.heard)
+      )
+    }
+  }
+
+  claim if succeeds and chunks.judged == chunks.heard {
+    adds_losers(old losers, losers, chunks.heard, chunks.heard)
+  }
+
+  bucket = first >> @window_bits
+  spec earlier = losers
+  chunks.open(first)
+  @spill.each_record(bucket, record => {
+    invariant chunks.first == first and chunks.judged.is_empty()
+
+    chunks.hear(from_record(record))
+  })
+
+  @spill.each_record(bucket, record => {
+    invariant chunks.first == first
+    invariant if every each in chunks.judged { chunks.heard.has(each) } {
+      adds_losers(earlier, losers, chunks.judged, chunks.heard)
+    }
+
+    filed = from_record(record)
+    if chunks.judge(filed) { losers.tickets.add(filed.ticket) }
+  })
+
+  prove if chunks.judged == chunks.heard {
+    every i, count in chunks.counts {
+      count == chunks.heard.count(
+        filed => filed.chunk == first + i and window.keeps_chunk(filed, chunks.heard)
+      )
+    }
+  } by {
+    window.counts_references(chunks)
+  }
+}
+
+spec fn adds_losers(earlier: Losers, later: Losers, judged: [Filed], claims: [Filed]) -> Bool {
+  every number: Size {
+    later.tickets.has(number)
+      == (earlier.tickets.has(number)
+        or any filed in judged { filed.ticket == number and window.loses_chunk(filed, claims) })
+  }
 }

@@ -51,5 +51,5 @@ test "the hidden part of a leaf isn't counted" {
 test "a spilled claim reads back" (chunk: u32, terms: Claim, leaf_block: u32, slot: u8) {
   leaf_sighting = Sighting { block: leaf_block, generation: 1, low: 0, high: 1 }
   filed = Filed { chunk, terms, ticket: ticket(leaf_sighting, slot) }
-  expect Filed.of(filed.record()) == filed
+  expect from_record(to_record(filed)) == filed
 }

@@ -47,16 +47,16 @@ pub fn Title.honors(self, claimant: Claim) -> Bool {
     and @oldest_current >= @born
 }
 
-spec fn title_of(claims: [Claim]) -> Title {
+pub spec fn title_of(claims: [Claim]) -> Title {
   last = claims.last() else return Title.new()
   title_of(claims[..claims.size - 1]).after(last)
 }
 
 // Whether two claims are to the same use of a chunk.
-spec fn is_shared(a: Claim, b: Claim) -> Bool { a.born == b.born and a.address == b.address }
+pub spec fn is_shared(a: Claim, b: Claim) -> Bool { a.born == b.born and a.address == b.address }
 
 // Whether `winner` may keep the chunk in spite of `other`.
-spec fn prevails(winner: Claim, other: Claim) -> Bool {
+pub spec fn prevails(winner: Claim, other: Claim) -> Bool {
   is_shared(winner, other) or (other.born < winner.born and other.role != :current)
 }
 
