@@ -3,6 +3,7 @@
 
 import file_changes
 import io
+import ./audit { Audit }
 import ./block { Commit, Pointer }
 import ./builder { Builder }
 import ./finding
@@ -59,25 +60,28 @@ pub fn repair(path: Path, folder: Path, hints: Hints) -> Outcome {
   found = survey.scan(file, hints)
   commit = next_commit(found, hints)
   plans = List.filled_by(found.volumes.size, volume => plan.plan(file, found, volume))
-  var volumes = List<Totals>(), used_chunks = 0
+  var volumes = List<Totals>(), used_chunks = 0, references = Audit()
 
   // The reports are saved inside the metadata's save, so they're in place before it appears.
   image.save("{folder}/metadata", (edit draft) => {
     claims = recount.collect(file, found, plans, file_changes.create_unnamed(folder))
     losers = claims.settle((first_chunk, counts) => {
       used_chunks += counts.count(count => count > 0)
+      references.note_counts(first_chunk, counts)
       draft.append_counts(commit, first_chunk, counts)
     })
 
     var roots = List<Pointer>()
     save_reports(folder, report => {
       for volume, pieces in plans {
-        (root, totals) = rebuild(file, pieces, losers, commit, u16(volume), edit draft, report)
+        (root, totals) =
+          rebuild(file, pieces, losers, commit, u16(volume), edit draft, edit references, report)
         roots.push(root)
         volumes.push(totals)
       }
 
       file.fail_if_changed()
+      if not references.is_balanced() { panic("the reference counts don't match the mappings") }
     })
 
     Head { commit, roots }
@@ -121,12 +125,14 @@ fn rebuild(
   commit: Commit,
   volume: u16,
   edit draft: Draft,
+  edit references: Audit,
   report: fn(Int, Range) fails io.Error,
 ) -> (Pointer, Totals) {
   var builder = Builder(commit, volume), ledger = Ledger()
   for piece in pieces {
     finding.each_finding(file, piece, losers, found => {
       builder.add(found.span, edit draft)
+      if found.span.mapping is some(mapping) { references.note_mapping(mapping.chunk) }
       if ledger.add(found) is some(closed) { report(volume, closed) }
     })
   }
