@@ -56,7 +56,7 @@ fn from_record(record: [u8]) -> Filed {
 pub fn window_bits(chunk_count: u32) -> Int { chunk_count.bit_width() / 2 + 4 }
 
 // A window has `1 << window_bits` chunks.
-pub type Claims { spill: Spill, chunk_count: u32, window_bits: Int, has_doubts: Bool = false }
+pub type Claims { spill: Spill, chunk_count: u32, window_bits: Int }
 
 // Collects the claims of the planned pieces. `plans` has a list of them for each volume.
 pub fn collect(file: Image, survey: Survey, plans: [List<Piece>], take scratch: io.File) -> Claims {
@@ -82,13 +82,12 @@ pub fn collect(file: Image, survey: Survey, plans: [List<Piece>], take scratch: 
     }
   }
 
-  // A current mapping has its chunk's latest birth, so a stale leaf only matters to a doubtful one.
-  if claims.has_doubts {
-    for remains in survey.volumes {
-      for leaf in remains.levels[0] {
-        if not wholly_used.has(leaf.block) {
-          claims.add_leaf(file, leaf, leaf.low, leaf.high, :witness)
-        }
+  // A stale leaf can show that a doubtful mapping's chunk was reused, or that a current one's had
+  // a second owner.
+  for remains in survey.volumes {
+    for leaf in remains.levels[0] {
+      if not wholly_used.has(leaf.block) {
+        claims.add_leaf(file, leaf, leaf.low, leaf.high, :witness)
       }
     }
   }
@@ -102,7 +101,6 @@ fn Claims.add_leaf(edit self, file: Image, leaf: Sighting, low: u32, high: u32, 
     mapping = span.mapping else continue
     if span.start < low or span.start >= high { continue }
     terms = Claim { address: span.start, born: mapping.born, role: role_of(span, role) }
-    if terms.role is :doubtful { @has_doubts = true }
     filed = Filed { chunk: mapping.chunk, terms, ticket: ticket(leaf, slot) }
     @spill.add(mapping.chunk >> @window_bits, to_record(filed))
   }

@@ -40,6 +40,31 @@ test "it loses it even if only another stale leaf shows that" {
   expect used == [(40, 1)] and losers == [(2, 1)]
 }
 
+test "a current mapping that's beaten takes its rival down with it" {
+  (used, losers) = settled([
+    (1, label(3)),
+    (2, leaf(3, 0, 30, [mapped(1, 40, 1), mapped(2, 99, 1), mapped(15, 99, 3)])),
+  ])
+  expect used == [(40, 1)] and losers == [(2, 1), (2, 2)]
+}
+
+test "a mapping that an earlier repair doubted doesn't, though its leaf is current" {
+  doubted = Span { ..mapped(2, 99, 1), status: :doubtful }
+  (used, losers) = settled([(1, label(3)), (2, leaf(3, 0, 30, [doubted, mapped(15, 99, 3)]))])
+  expect used == [(99, 1)] and losers == [(2, 0)]
+}
+
+test "a chunk that had two owners is lost, even if one has since let it go" {
+  born = each(u32(1), 2)
+  (used, losers) = settled([
+    (1, label(3)),
+    (2, leaf(1, 0, 10, [mapped(1, 40, 1), mapped(2, 99, 1)])),
+    (3, leaf(2, 10, 30, [mapped(15, 99, born)])),
+    (5, leaf(3, 10, 30, tally: 70)),
+  ])
+  expect used == [(40, 1)] and losers == [(2, 1)]
+}
+
 test "the hidden part of a leaf isn't counted" {
   (used, losers) = settled([
     (2, leaf(1, 0, 30, [mapped(9, 1, 1), mapped(10, 2, 1), mapped(19, 3, 1), mapped(20, 4, 1)])),
