@@ -40,6 +40,10 @@ pub fn repair(path: Path, folder: Path, hints: Hints) -> Outcome {
   }
 
   claim before image.save(_, _) { io.make_folders(folder, _) returned _ }
+
+  // It scans the file once, and only succeeds if nobody wrote to it meanwhile.
+  claim image.Image.each_block.calls.size <= 1
+  claim if succeeds { image.Image.fail_if_changed returned _ }
   claim never uses files except [
     files.read,
     io.make_folders,

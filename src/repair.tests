@@ -326,6 +326,33 @@ test "a pool of several windows agrees with the model, in its doubts and its los
   expect found.any(verdict => verdict.cause == "rival-claim")
 }
 
+test "after its scan, a repair reads the branches once and the leaves twice, or less" {
+  set_time_limit(120s)
+  drill = Drill {
+    seed: 1,
+    generations: 14,
+    fanout: 12,
+    loss: each(Loss.all),
+    spares_roots: false,
+    spares_superblock: false,
+    accident: :nothing,
+    advice: :nothing,
+  }
+
+  _ = simulate_pool(drill, :wide)
+  survivors = inflict(drill, whole_blocks())
+  earlier = Disk.read_at_yielding.calls.size
+  _ = repair("pool", "out", Hints {})
+
+  // The scan and the scratch file are read in larger pieces.
+  reads = Disk.read_at_yielding.calls[earlier..].filter(call => call.result == :ok(block_size))
+  bodies = reads.map(call => survivors[u32(call.args.at / block_size)].body)
+  branches = survivors.count((_, each) => each.body is :branch(_, _))
+  leaves = survivors.count((_, each) => each.body is :leaf(_, _))
+  expect 0 < bodies.count(body => body is :branch(_, _)) <= branches
+  expect leaves < bodies.count(body => body is :leaf(_, _)) <= 2 * leaves
+}
+
 test "every block of a simulated pool keeps the rules that the proofs assume" (drill: Drill) {
   _ = simulate_pool(drill)
   wreck = Wreck { before: whole_blocks(), survivors: Map(), generation: none }
