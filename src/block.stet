@@ -352,7 +352,6 @@ fn load_leaf(bytes: [u8], commit: Commit, item_count: u16) -> Body? {
   var spans = List<Span>(), covered = place.low
   spans.reserve(item_count)
   for i in 0..Int(item_count) {
-    invariant spans.size == i and is_valid_leaf(commit, place, spans)
     invariant place.low <= covered and every each in spans { each.end <= covered }
 
     span = try load_span(bytes, header_size + 16 * i, commit)

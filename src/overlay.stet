@@ -16,9 +16,6 @@ pub fn newest(nodes: [Sighting], size: u32) -> List<Stretch> {
   var by_low = List<Size>.filled_by(nodes.size, i => i)
   by_low.sort_by_int(i => nodes[i].low)
   prove every i in 0..nodes.size { by_low.has(i) }
-  prove every b in 0..by_low.size {
-    every a in 0..b { nodes[by_low[a]].low <= nodes[by_low[b]].low }
-  }
 
   // The heap has the nodes that start at or before `at`. Those that have ended leave it lazily.
   var stretches = List<Stretch>(), started = Heap<Size>(), next: Size = 0, at = u32(0)
@@ -27,14 +24,10 @@ pub fn newest(nodes: [Sighting], size: u32) -> List<Stretch> {
     invariant is_waiting(nodes, by_low[..next], started.items(), at)
     invariant is_heap(started.items(), (a, b) => is_above(nodes, a, b))
     invariant covers(stretches, at)
-    invariant every stretch in stretches { is_described(nodes, stretch) }
     invariant every stretch in stretches { shows_newest(nodes, stretch) }
-    invariant every i in 1..stretches.size { stretches[i - 1].top != stretches[i].top }
 
     while next < by_low.size and nodes[by_low[next]].low <= at {
-      invariant every j in started.items() { j < nodes.size and nodes[j].low <= at }
       invariant is_waiting(nodes, by_low[..next], started.items(), at)
-      invariant is_heap(started.items(), (a, b) => is_above(nodes, a, b))
 
       started.push(by_low[next], (a, b) => is_above(nodes, a, b))
       next += 1
@@ -52,14 +45,9 @@ pub fn newest(nodes: [Sighting], size: u32) -> List<Stretch> {
     var high = size
     if next < by_low.size { high = min(high, nodes[by_low[next]].low) }
     if top is some(i) { high = min(high, nodes[i].high) }
-    prove is_strict_weak_order(started.items(), (a, b) => is_above(nodes, a, b))
-    proof heap_root_is_minimum(started.items(), (a, b) => is_above(nodes, a, b))
-    prove every j in 0..nodes.size {
-      if nodes[j].low < high and at < nodes[j].high { started.items().has(j) }
-    }
 
+    // The heap's first node is above all the others that have started.
     prove every j in started.items() { top is some(i) and not is_above(nodes, j, i) }
-    prove shows_newest(nodes, Stretch { low: at, high, top })
     add_stretch(edit stretches, Stretch { low: at, high, top })
     at = high
   }
@@ -123,16 +111,10 @@ pub fn ties(nodes: [Sighting]) -> List<Bool> {
 
   var order = List<Size>.filled_by(nodes.size, i => i)
   order.sort_by(i => (nodes[i].generation, nodes[i].low))
-  prove every i in 0..nodes.size { order.has(i) }
-  prove every i in order { i < nodes.size }
-  prove every b in 0..order.size {
-    every a in 0..b { comes_first(nodes, order[a], order[b]) }
-  }
 
   var is_tied = List.filled(nodes.size, false)
   var furthest: Size? = none  // Of this generation's nodes so far, the one that ends last.
   for done, i in order {
-    invariant is_tied.size == nodes.size
     invariant every a in 0..nodes.size {
       if is_tied[a] {
         any b in 0..nodes.size { is_tie(nodes, a, b) }
@@ -171,13 +153,6 @@ pub spec fn is_tie(nodes: [Sighting], i: Int, j: Int) -> Bool {
   a = nodes.get(i) else return false
   b = nodes.get(j) else return false
   i != j and a.generation == b.generation and a.low < b.high and b.low < a.high
-}
-
-// The order in which `ties` visits two different nodes.
-spec fn comes_first(nodes: [Sighting], i: Int, j: Int) -> Bool {
-  a = nodes.get(i) else return false
-  b = nodes.get(j) else return false
-  i != j and (a.generation < b.generation or (a.generation == b.generation and a.low <= b.low))
 }
 
 // The first node is older, or is as old and ends no later.

@@ -122,12 +122,6 @@ fn hear_branches(file: Image, remains: Remains, size: u32) -> Testimony {
     }
 
     for stretch in overlay.newest(remains.levels[level], size) {
-      invariant every volume: TrueVolume {
-        if remains.is_exact(volume) and allows_branches_read(volume) {
-          testimony.fits(remains, volume)
-        }
-      }
-
       branch = remains.levels[level][stretch.top else continue]
       if not heard.add(branch.block) { continue }
       testimony.hear(remains, level, branch, children_of(file, branch, level))
@@ -237,7 +231,6 @@ fn tally_up(known: [Sighting], size: u32) -> (u64, List<Bool>) {
   var tally = u64(0), is_uncovered = List.filled(known.size, false)
   for done, stretch in stretches {
     invariant tally == stretches[..done].sum(each => weight(known, each))
-    invariant is_uncovered.size == known.size
     invariant every j, leaf in known {
       not is_uncovered[j] or any each in stretches {
         each.top == j and each.low == leaf.low and each.high == leaf.high

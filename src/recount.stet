@@ -145,14 +145,8 @@ fn Claims.settle_window(self, first: u32, edit chunks: Window, edit losers: Lose
   bucket = first >> @window_bits
   spec earlier = losers
   chunks.open(first)
+  @spill.each_record(bucket, record => chunks.hear(from_record(record)))
   @spill.each_record(bucket, record => {
-    invariant chunks.first == first and chunks.judged.is_empty()
-
-    chunks.hear(from_record(record))
-  })
-
-  @spill.each_record(bucket, record => {
-    invariant chunks.first == first
     invariant if every each in chunks.judged { chunks.heard.has(each) } {
       adds_losers(earlier, losers, chunks.judged, chunks.heard)
     }
