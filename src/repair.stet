@@ -63,7 +63,9 @@ pub fn repair(path: Path, folder: Path, hints: Hints) -> Outcome {
 
   found = survey.scan(file, hints)
   commit = next_commit(found, hints)
-  plans = List.filled_by(found.volumes.size, volume => plan.plan(file, found, volume))
+  var plans = List<List<Piece>>()
+  for volume in 0..found.volumes.size { plans.push(plan.plan(file, found, volume)) }
+
   var volumes = List<Totals>(), used_chunks = 0, references = Audit()
 
   // The reports are saved inside the metadata's save, so they're in place before it appears.
