@@ -21,7 +21,8 @@
 6. New metadata never appears half written, or without its list of losses.
 7. A repair uses only nodes whose checksum, key range and generation numbers are valid.
 8. A repair makes a few passes: one over the whole file, one over the branches and two over the
-   leaves, and it reads its scratch file twice.
+   leaves, and it reads its scratch file twice. A stale leaf is read again for each gap that it
+   fills.
 9. A repair takes little memory. It keeps a few dozen bytes for each node and a bit for each slot
    of a leaf, but never the mappings, the reports or a table of all the chunks.
 
@@ -33,11 +34,14 @@
   survives, no range is certain, unless the crew vouches for the newest generation with
   `--generation`. That's taken on trust. A higher number leaves no range certain, and a lower one is
   refused.
+- A valid label is believed. If the disk dropped the last commit's writes to every label that's
+  left, and all else of that commit is gone, the commit before it is taken for the last.
 - If the file has blocks of several pools and no superblock, the repair refuses to guess. The crew
   chooses with `--pool-at`.
 - A doubtful mapping loses its chunk if any surviving leaf, even a stale one, shows that the chunk
   was allocated again later.
-- If two owners held a chunk at the same time, which only a bug can cause, neither keeps it.
+- If two owners held a chunk at the same time, which only a bug can cause, neither keeps it, even if
+  one of them has since let it go.
 - A chunk that only lost mappings used is free in the new metadata, so the pool may overwrite it.
 - No command replaces a file of metadata, and a repair refuses an output folder that holds the
   original. It does replace losses.txt and ranges.txt, if the folder has no metadata yet.

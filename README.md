@@ -62,29 +62,66 @@ scratch file in the output folder, of up to about 1.25 times the original's size
 of metadata, with 66 million mappings, took 12 seconds and 56 MB of memory.
 
 ## What's proved
-- No bytes can crash the block decoder, and it accepts no block that has a wrong checksum or is in
-  the wrong place. Its checks of key ranges and generations are only tested.
-- The stretches that a volume is cut into cover it with no gap or overlap, and a leaf is only chosen
-  for addresses in its own range. That it's the newest such leaf is only tested.
-- Judging a leaf's span never changes its mapping, except to drop one that lost its chunk. The span
-  comes out recovered or empty exactly if its leaf is current, it was so there, and it kept its
-  chunk. Telling which leaves are current is only tested.
-- The rule for rival claims never honors two owners of a chunk. In whatever order the claims come,
-  it honors one exactly if each other claim shares it, or is older and not current. Collecting the
-  claims and counting the references are only tested.
-- Joining findings into a report's lines changes no address's status.
+**Reading a block** (src/block.stet)
+- No bytes can crash the decoder. It accepts no block that has a wrong checksum, is in the wrong
+  place, or has a key range or a generation number that can't be. That it accepts every good block
+  is only tested.
+
+**Choosing leaves** (src/overlay.stet, src/plan.stet)
+- The stretches that a volume is cut into cover it with no gap or overlap. Each gets the newest leaf
+  that the scan found for it, and gets none only if there's none. That the scan finds every
+  surviving leaf is only tested.
+- The search for nodes of one generation that overlap finds exactly those. That such a leaf is then
+  doubted is only tested.
+
+**Knowing what's current** (src/survey.stet, src/plan.stet)
+- Whichever blocks are gone, a leaf that's called current was in use at the pool's last commit. That
+  covers the labels, the clock, the tally and the chain of pointers.
+- This assumes that `--generation` isn't too low, and that the blocks which do survive keep the
+  rules in src/truth.stet: tallies and clocks were written correctly, a leaf is only replaced by
+  newer ones, and no label or superblock is stale. It says nothing of forged blocks. That simulated
+  pools keep those rules is only tested, and so is that no current leaf is doubted needlessly.
+
+**Judging addresses** (src/finding.stet, src/ranges.stet)
+- Each span that's judged is one that the chosen leaf has, or a gap that it has, at those addresses.
+- Judging a span never changes its mapping, except to drop one that lost its chunk. It comes out
+  recovered or empty exactly if its leaf is current, it was so there, and it kept its chunk.
+- Joining findings into a report's ranges changes no address's status. Writing the new trees and the
+  reports' text is only tested.
+
+**Settling rival claims** (src/window.stet, src/recount.stet)
+- In each window of chunks, and in whatever order the claims come, a mapping keeps its chunk exactly
+  if each other claim shares it, or is older and not current. So no chunk gets two owners.
+- The window's counts are the numbers of mappings that keep each chunk, and the others are exactly
+  those that are marked as losers. No two mappings share a mark.
+- This assumes that both readings of the scratch file give the same claims. Collecting the claims,
+  the scratch file itself, and settling and saving every window are only tested.
+
+**Files** (src/repair.stet)
 - A repair makes its output folder, and then saves metadata, only after finding that the original
   isn't in that folder. That the original's bytes stay the same is only tested.
+- It scans the original at most once, and only succeeds after a check that the file hasn't changed.
 
 ## What's checked at run time
-- Each finding starts where the last one ended, and they end where the volume does. Otherwise the
-  repair stops, and saves nothing.
+If either of the first two checks fails, the repair stops, and saves no metadata or reports.
+- Each finding starts where the last one ended, and they end where the volume does.
+- The reference counts match the restored mappings. This compares a checksum of each, so errors that
+  cancel out would pass.
 - The program can write only to the place that `--out` names.
 
 ## What's only tested
-- Generated pools are damaged and repaired, and every address is compared with what the pool really
-  held, and with a plain reading of the surviving leaves. The reports and the counts have to agree.
+- Generated pools are damaged and repaired. Every address is compared with what the pool really
+  held, and its status, mapping and cause with a plain model (src/model.tests), which also says what
+  has to be certain. The reports and the counts have to agree. The damage includes scattered blocks,
+  a run of blocks, a file that's cut short, every label and the whole last commit, with and without
+  the superblock and `--generation`. Some pools have several windows of chunks.
+- On a pool with full-size leaves and dozens of windows, the mappings and the losses agree with a
+  model that reads the format for itself (test/rivals.py).
 - Blocks that have good checksums but hold nonsense don't crash a repair or spoil its metadata.
 - A kill, a power cut, a failing disk or a second repair at the same time leaves either whole
   metadata with its reports, or no metadata.
-- The built program repairs large pools, and pools at the format's limits, in a few passes.
+- After the scan, a repair reads no more than one pass over the branches and two over the leaves
+  would. The built program repairs large pools, and pools at the format's limits, reading at most
+  5.5 times their size (test/large.py).
+- Repairing 12 million mappings takes less than a byte of memory for each, beyond what any process
+  starts with, even if all are doubtful (test/memory.py).
