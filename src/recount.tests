@@ -65,6 +65,20 @@ test "a chunk that had two owners is lost, even if one has since let it go" {
   expect used == [(40, 1)] and losers == [(2, 1)]
 }
 
+test "so is one whose first owner has let it go, or is in doubt" {
+  // Address 2 still had chunk 99 when generation 2 gave it to address 15.
+  (used, losers) = settled([
+    (1, label(3)),
+    (2, leaf(2, 0, 10, [mapped(2, 99, 1)])),
+    (3, leaf(2, 10, 30, [mapped(15, 99, 2)])),
+    (5, leaf(3, 0, 10, tally: 70)),
+  ])
+  expect used == [] and losers == [(3, 0)]
+
+  unlabeled = settled([(2, leaf(3, 0, 30, [mapped(2, 99, 1), mapped(15, 99, 3)]))])
+  expect unlabeled.0 == [] and unlabeled.1 == [(2, 0), (2, 1)]
+}
+
 test "the hidden part of a leaf isn't counted" {
   (used, losers) = settled([
     (2, leaf(1, 0, 30, [mapped(9, 1, 1), mapped(10, 2, 1), mapped(19, 3, 1), mapped(20, 4, 1)])),
