@@ -6,6 +6,7 @@ import random
 import system { FakeDisk }
 import ./block { Block, Geometry, Mapping, Place, Span, Status, block_size }
 import ./damage { Damage }
+import ./fixtures { label, lay_out, leaf, mapped }
 import ./inspect
 import ./model { Verdict, Wreck }
 import ./simulation { Workload }
@@ -400,3 +401,65 @@ test "forged blocks can't make a repair crash, or save an inconsistent pool" (dr
   _ = repair("pool", "out", Hints {})
   _ = verdicts("out")
 }
+
+// A leaf of a pool whose volume is always cut at the addresses 10 and 20.
+data LeafCopy { generation: u32, low: u32, spans: List<Span> }
+
+// The leaves of a pool that hands out its few chunks at random, whether they're free or not.
+// They're in order of generation.
+fn careless_history(seed: Int, last: u32) -> List<LeafCopy> {
+  var rng = random.new(seed), leaves = List<LeafCopy>()
+  for generation in u32(1)..=last {
+    for low in [u32(0), 10, 20] {
+      if not (generation == last and low == 0) and rng.chance(0.5) { continue }
+      spans = List.filled_by(rng.below(3), i => {
+        mapped(low + u32(i), u32(rng.below(4)), u32(rng.between(1, generation)))
+      })
+
+      leaves.push(LeafCopy { generation, low, spans })
+    }
+  }
+
+  leaves
+}
+
+test "a mapping keeps its chunk exactly if nobody else is seen to have had it since its birth" (
+  seed: Int,
+  has_label: Bool,
+) {
+  last = u32(5)
+  leaves = careless_history(seed, last)
+  newest = Map.of(leaves, each => (each.low, each.generation))
+  tally = u64(newest.values().sum(generation => 10 * Int(generation)))
+  var blocks: List<(u32, Block)> = if has_label { [(1, label(last))] } else { [] }
+  for i, each in leaves {
+    blocks.push((u32(20 + i), leaf(each.generation, each.low, each.low + 10, each.spans, tally)))
+  }
+
+  _ = lay_out(blocks)
+  _ = repair("pool", "out", Hints {})
+  found = verdicts("out")[0]
+
+  // Who had each chunk in each generation. A label shows that the newest leaves lasted to the end.
+  var holders = List<(u32, Span)>()
+  for each in leaves {
+    end = if has_label and newest[each.low] == each.generation { last } else { each.generation }
+    for span in each.spans {
+      for generation in mapping_of(span).born..=end { holders.push((generation, span)) }
+    }
+  }
+
+  for each in leaves.filter(each => newest[each.low] == each.generation) {
+    for span in each.spans {
+      mapping = mapping_of(span)
+      has_rival = holders.any(((generation, other)) => {
+        generation >= mapping.born and mapping_of(other).chunk == mapping.chunk and other != span
+      })
+
+      expect (found[span.start].cause == "rival-claim") == has_rival
+      expect found[span.start].mapping == if has_rival { none } else { span.mapping }
+    }
+  }
+}
+
+fn mapping_of(span: Span) -> Mapping { span.mapping else panic("the span has no mapping") }
