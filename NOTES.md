@@ -40,8 +40,9 @@
   chooses with `--pool-at`.
 - A doubtful mapping loses its chunk if any surviving leaf, even a stale one, shows that the chunk
   was allocated again later.
-- If two owners held a chunk at the same time, which only a bug can cause, neither keeps it, even if
-  one of them has since let it go.
+- If the surviving leaves show that two owners held a chunk at the same time, which only a bug can
+  cause, neither keeps it, even if one of them has since let it go. Mappings that have the same
+  chunk, address and birth are taken for a volume and its snapshots.
 - A chunk that only lost mappings used is free in the new metadata, so the pool may overwrite it.
 - No command replaces a file of metadata, and a repair refuses an output folder that holds the
   original. It does replace losses.txt and ranges.txt, if the folder has no metadata yet.

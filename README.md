@@ -91,7 +91,8 @@ of metadata, with 66 million mappings, took 12 seconds and 56 MB of memory.
 
 **Settling rival claims** (src/window.stet, src/recount.stet)
 - In each window of chunks, and in whatever order the claims come, a mapping keeps its chunk exactly
-  if each other claim shares it, or is older and not current. So no chunk gets two owners.
+  if each other claim shares it, or was last seen before the mapping was made. So no chunk gets two
+  owners.
 - The window's counts are the numbers of mappings that keep each chunk, and the others are exactly
   those that are marked as losers. No two mappings share a mark.
 - This assumes that both readings of the scratch file give the same claims. Collecting the claims,
@@ -117,6 +118,7 @@ If either of the first two checks fails, the repair stops, and saves no metadata
   the superblock and `--generation`. Some pools have several windows of chunks.
 - On a pool with full-size leaves and dozens of windows, the mappings and the losses agree with a
   model that reads the format for itself (test/rivals.py).
+- In a pool that gave out chunks which weren't free, exactly the mappings that had rivals are lost.
 - Blocks that have good checksums but hold nonsense don't crash a repair or spoil its metadata.
 - A kill, a power cut, a failing disk or a second repair at the same time leaves either whole
   metadata with its reports, or no metadata.

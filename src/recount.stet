@@ -10,7 +10,7 @@ import ./image { Image }
 import ./plan { Piece }
 import ./spill { Spill }
 import ./survey { Sighting, Survey }
-import ./title { Claim, Role }
+import ./title { Claim }
 import ./window { Filed, Window }
 
 // The mappings that lost their chunks, each known by its leaf and its position there.
@@ -28,27 +28,37 @@ pub proof fn tickets_differ(a: Sighting, a_slot: Size, b: Sighting, b_slot: Size
   claim (ticket(a, a_slot) == ticket(b, b_slot)) == (a.block == b.block and a_slot == b_slot)
 }
 
-// A spilled claim is its chunk, address and birth in 4 bytes each, and 8 of ticket and role.
+// A spilled claim is its terms in 12 bytes, and then 8 that hold its ticket, whether it's a
+// witness, and how far its chunk is from the first of its window.
 const record_size = 20
+const max_window = 1 << 20
 
-fn to_record(filed: Filed) -> [u8; record_size] {
-  claim from_record(result) == filed
+fn to_record(filed: Filed, first: u32) -> [u8; record_size] {
+  require first <= filed.chunk and filed.chunk - first < max_window, filed.ticket < 1 << 40
+  claim from_record(result, first) == filed
 
   var record = [u8(0); record_size]
-  record.store_le32(0, filed.chunk)
-  record.store_le32(4, filed.terms.address)
-  record.store_le32(8, filed.terms.born)
-  record.store_le64(12, u64(filed.ticket * 4 + Int(filed.terms.role)))
+  record.store_le32(0, filed.terms.address)
+  record.store_le32(4, filed.terms.born)
+  record.store_le32(8, filed.terms.held_until)
+  maker = filed.ticket * 2 + Int(filed.is_witness)
+  record.store_le64(12, u64(maker * max_window + (filed.chunk - first)))
   record
 }
 
-fn from_record(record: [u8]) -> Filed {
+fn from_record(record: [u8], first: u32) -> Filed {
   require record.size == record_size
 
-  ticket_and_role = Int(record.load_le64(12))
-  role = Role.all[ticket_and_role % 4]
-  terms = Claim { address: record.load_le32(4), born: record.load_le32(8), role }
-  Filed { chunk: record.load_le32(0), terms, ticket: ticket_and_role / 4 }
+  terms = Claim {
+    address: record.load_le32(0),
+    born: record.load_le32(4),
+    held_until: record.load_le32(8),
+  }
+
+  packed = Int(record.load_le64(12))
+  maker = packed / max_window
+  chunk = first + u32(packed % max_window)
+  Filed { chunk, terms, ticket: maker / 2, is_witness: maker % 2 == 1 }
 }
 
 // This balances a window's table against the buckets' pages, so that both grow with the square root
@@ -57,6 +67,12 @@ pub fn window_bits(chunk_count: u32) -> Int { chunk_count.bit_width() / 2 + 4 }
 
 // A window has `1 << window_bits` chunks.
 pub type Claims { spill: Spill, chunk_count: u32, window_bits: Int }
+
+// What a repair makes of a leaf's mappings.
+type Role =
+  | current   // They were in use at the last commit.
+  | doubtful  // They're restored, but may be out of date.
+  | witness   // They aren't restored.
 
 // Collects the claims of the planned pieces. `plans` has a list of them for each volume.
 pub fn collect(file: Image, survey: Survey, plans: [List<Piece>], take scratch: io.File) -> Claims {
@@ -100,15 +116,30 @@ fn Claims.add_leaf(edit self, file: Image, leaf: Sighting, low: u32, high: u32, 
   for slot, span in plan.spans_of(file, leaf) {
     mapping = span.mapping else continue
     if span.start < low or span.start >= high { continue }
-    terms = Claim { address: span.start, born: mapping.born, role: role_of(span, role) }
-    filed = Filed { chunk: mapping.chunk, terms, ticket: ticket(leaf, slot) }
-    @spill.add(mapping.chunk >> @window_bits, to_record(filed))
+    filed = Filed {
+      chunk: mapping.chunk,
+      terms: terms_of(span, mapping.born, leaf, role),
+      ticket: ticket(leaf, slot),
+      is_witness: role is :witness,
+    }
+
+    bucket = mapping.chunk >> @window_bits
+    @spill.add(bucket, to_record(filed, bucket << @window_bits))
   }
 }
 
-// A mapping that an earlier repair marked stays doubtful, though its leaf is current.
-fn role_of(span: Span, leaf_role: Role) -> Role {
-  if leaf_role is :current and span.status is :doubtful { :doubtful } else { leaf_role }
+// A leaf shows that a mapping lasted until it was written, or to the end if it's current. But one
+// that an earlier repair doubted may have ended long before that repair wrote its leaf.
+fn terms_of(span: Span, born: u32, leaf: Sighting, role: Role) -> Claim {
+  held_until = if span.status is :doubtful {
+    born
+  } else if role is :current {
+    u32.max_value()
+  } else {
+    leaf.generation
+  }
+
+  Claim { address: span.start, born, held_until }
 }
 
 // Settles every claim. It passes `save_counts` the first chunk and the reference counts of each
@@ -145,13 +176,13 @@ fn Claims.settle_window(self, first: u32, edit chunks: Window, edit losers: Lose
   bucket = first >> @window_bits
   spec earlier = losers
   chunks.open(first)
-  @spill.each_record(bucket, record => chunks.hear(from_record(record)))
+  @spill.each_record(bucket, record => chunks.hear(from_record(record, first)))
   @spill.each_record(bucket, record => {
     invariant if every each in chunks.judged { chunks.heard.has(each) } {
       adds_losers(earlier, losers, chunks.judged, chunks.heard)
     }
 
-    filed = from_record(record)
+    filed = from_record(record, first)
     if chunks.judge(filed) { losers.tickets.add(filed.ticket) }
   })
 

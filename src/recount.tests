@@ -87,8 +87,16 @@ test "the hidden part of a leaf isn't counted" {
   expect used == [(1, 1), (2, 1), (4, 1)] and losers == []
 }
 
-test "a spilled claim reads back" (chunk: u32, terms: Claim, leaf_block: u32, slot: u8) {
+test "a spilled claim reads back" (
+  chunk: u32,
+  terms: Claim,
+  leaf_block: u32,
+  slot: u8,
+  is_witness: Bool,
+) {
   leaf_sighting = Sighting { block: leaf_block, generation: 1, low: 0, high: 1 }
-  filed = Filed { chunk, terms, ticket: ticket(leaf_sighting, slot) }
-  expect from_record(to_record(filed)) == filed
+  filed = Filed { chunk, terms, ticket: ticket(leaf_sighting, slot), is_witness }
+  bits = window_bits(u32.max_value())
+  first = (chunk >> bits) << bits
+  expect from_record(to_record(filed, first), first) == filed
 }

@@ -1,50 +1,47 @@
 // The rule that settles rival claims to one chunk.
 //
-// Allocating a chunk overwrites what it held, so the claim with the latest birth wins. Claims that
-// have the same birth and address aren't rivals: they're a volume and its snapshots.
+// Allocating a chunk overwrites what it held, so the claim with the latest birth wins. But if
+// another owner still had the chunk by then, either may have written to it, so neither gets it.
+// Claims that have the same birth and address aren't rivals: they're a volume and its snapshots.
 
 must not panic
 
-pub type Role =
-  | current   // A mapping that was in use at the last commit.
-  | doubtful  // A mapping that may be out of date.
-  // A mapping in a stale leaf. It isn't restored, but it shows that the chunk was reused.
-  | witness
-
-pub data Claim { address: u32, born: u32, role: Role }
+// An address had the chunk from the generation `born` until at least `held_until`.
+pub data Claim { address: u32, born: u32, held_until: u32 } where 1 <= born <= held_until
 
 // What the claims so far say about a chunk.
 pub type Title {
   born: u32 = 0,  // The latest birth, or 0 if there's been no claim.
   address: u32 = 0,
-  is_tied: Bool = false,  // Whether two addresses have that birth.
-  oldest_current: u32 = u32.max_value(),
+  held_until: u32 = 0,         // The latest among the claims that have this birth and address.
+  rivals_held_until: u32 = 0,  // The latest among the others.
 }
 
 pub fn Title.new() -> Title { Title {} }
 
-pub fn Title.after(self, rival: Claim) -> Title {
-  oldest_current = if rival.role is :current {
-    min(@oldest_current, rival.born)
-  } else {
-    @oldest_current
+pub fn Title.after(self, next: Claim) -> Title {
+  if next.born > @born {
+    return Title {
+      born: next.born,
+      address: next.address,
+      held_until: next.held_until,
+      rivals_held_until: max(@rivals_held_until, @held_until),
+    }
   }
 
-  if rival.born > @born {
-    return Title { born: rival.born, address: rival.address, is_tied: false, oldest_current }
+  if @names(next) {
+    return Title { ..self, held_until: max(@held_until, next.held_until) }
   }
 
-  is_tied = @is_tied or (rival.born == @born and rival.address != @address)
-  Title { ..self, is_tied, oldest_current }
+  Title { ..self, rivals_held_until: max(@rivals_held_until, next.held_until) }
 }
 
-// A tie, or a current mapping that's beaten, means that the pool gave the chunk to two owners at
-// once. Either may have written to it, so neither gets it.
 pub fn Title.honors(self, claimant: Claim) -> Bool {
-  claimant.born == @born
-    and claimant.address == @address
-    and not @is_tied
-    and @oldest_current >= @born
+  @names(claimant) and @rivals_held_until < @born
+}
+
+fn Title.names(self, claimant: Claim) -> Bool {
+  claimant.born == @born and claimant.address == @address
 }
 
 pub spec fn title_of(claims: [Claim]) -> Title {
@@ -57,12 +54,12 @@ pub spec fn is_shared(a: Claim, b: Claim) -> Bool { a.born == b.born and a.addre
 
 // Whether `winner` may keep the chunk in spite of `other`.
 pub spec fn prevails(winner: Claim, other: Claim) -> Bool {
-  is_shared(winner, other) or (other.born < winner.born and other.role != :current)
+  is_shared(winner, other) or other.held_until < winner.born
 }
 
 // Whatever order the claims come in, one is honored exactly if it prevails over all the others.
 pub proof fn settles(claims: [Claim], claimant: Claim) {
-  require claims.has(claimant), every each in claims { each.born >= 1 }
+  require claims.has(claimant)
   claim title_of(claims).honors(claimant) == every other in claims { prevails(claimant, other) }
 
   summarizes(claims)
@@ -74,21 +71,21 @@ pub proof fn has_one_owner(title: Title, a: Claim, b: Claim) {
 }
 
 proof fn summarizes(claims: [Claim]) {
-  require every each in claims { each.born >= 1 }
-
   spec title = title_of(claims)
   claim every each in claims { each.born <= title.born }
-  claim if claims.size == 0 {
-    title.born == 0
-  } else {
-    any each in claims { each.born == title.born and each.address == title.address }
+  claim every each in claims {
+    each.held_until <= if title.names(each) { title.held_until } else { title.rivals_held_until }
   }
 
-  claim title.is_tied
-    == any each in claims { each.born == title.born and each.address != title.address }
-  claim every each in claims { each.role != :current or title.oldest_current <= each.born }
-  claim title.oldest_current == u32.max_value()
-    or any each in claims { each.role == :current and each.born == title.oldest_current }
+  claim if claims.size == 0 {
+    title == Title.new()
+  } else {
+    any each in claims { title.names(each) and each.held_until == title.held_until }
+  }
+
+  claim title.rivals_held_until == 0 or any each in claims {
+    not title.names(each) and each.held_until == title.rivals_held_until
+  }
 
   if claims.size > 0 { summarizes(claims[..claims.size - 1]) }
 }

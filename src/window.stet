@@ -3,8 +3,9 @@
 
 import ./title { Claim, Title }
 
-// A claim to a chunk. The ticket says which mapping made it.
-pub data Filed { chunk: u32, terms: Claim, ticket: Size }
+// A claim to a chunk. The ticket says which mapping made it. A witness is a mapping in a stale
+// leaf, which isn't restored, but shows who had the chunk.
+pub data Filed { chunk: u32, terms: Claim, ticket: Size, is_witness: Bool }
 
 pub type Window {
   pub readonly first: u32 = 0,
@@ -14,7 +15,6 @@ pub type Window {
   pub readonly judged: ProofOnly<List<Filed>> = proof_only([]),
 }
   claim @titles.size == @counts.size
-  claim every filed in @heard { filed.terms.born >= 1 }
   claim every i, each in @titles { each == title.title_of(claims_to(@heard, @first + i)) }
   claim every i, count in @counts {
     count == @judged.count(filed => filed.chunk == @first + i and is_honored(filed, @heard))
@@ -22,13 +22,13 @@ pub type Window {
 
 // Whether a mapping is restored, and whether it's given up, when these are all the claims.
 pub spec fn keeps_chunk(filed: Filed, claims: [Filed]) -> Bool {
-  filed.terms.role != :witness and every other in claims {
+  not filed.is_witness and every other in claims {
     other.chunk != filed.chunk or title.prevails(filed.terms, other.terms)
   }
 }
 
 pub spec fn loses_chunk(filed: Filed, claims: [Filed]) -> Bool {
-  filed.terms.role != :witness and not keeps_chunk(filed, claims)
+  not filed.is_witness and not keeps_chunk(filed, claims)
 }
 
 // No chunk has two owners.
@@ -55,7 +55,6 @@ pub fn Window.open(edit self, first: u32) {
 }
 
 pub fn Window.hear(edit self, filed: Filed) {
-  require filed.terms.born >= 1
   proved require @judged.is_empty()
   claim @heard == old @heard + [filed] and @judged.is_empty() and @first == old @first
 
@@ -73,7 +72,7 @@ pub fn Window.judge(edit self, filed: Filed) -> Bool {
   }
 
   @judged = proof_only(@judged + [filed])
-  if filed.terms.role is :witness { return false }
+  if filed.is_witness { return false }
   is_kept = @titles[filed.chunk - @first].honors(filed.terms)
   if is_kept { @counts[filed.chunk - @first] += 1 }
   not is_kept
@@ -106,12 +105,11 @@ spec fn claims_to(claims: [Filed], chunk: Int) -> [Claim] {
 }
 
 spec fn is_honored(filed: Filed, claims: [Filed]) -> Bool {
-  filed.terms.role != :witness
-    and title.title_of(claims_to(claims, filed.chunk)).honors(filed.terms)
+  not filed.is_witness and title.title_of(claims_to(claims, filed.chunk)).honors(filed.terms)
 }
 
 proof fn honors_exactly(filed: Filed, claims: [Filed]) {
-  require claims.has(filed), every each in claims { each.terms.born >= 1 }
+  require claims.has(filed)
   claim is_honored(filed, claims) == keeps_chunk(filed, claims)
 
   title.settles(claims_to(claims, filed.chunk), filed.terms)
