@@ -189,6 +189,18 @@ test "a file with no valid block is refused, and so is one with two pools" with 
   })
 }
 
+test "a pool that was made over another from the same seed is repaired as itself" with scenarios {
+  with_tool(() => {
+    _ = succeed("generate -o earlier {small_pool}")
+    _ = succeed("generate -o ours --size 100 --chunks 400 --generations 2 --fill 10")
+    earlier = read_file_bytes("earlier") else panic("it was just made")
+    ours = read_file_bytes("ours") else panic("it was just made")
+    write_file("device", concat([ours, earlier[ours.size..]]))
+    expect run_command("repair device -o out").stdout.contains("last commit was generation 2.")
+    expect succeed("show out/metadata") == succeed("show ours")
+  })
+}
+
 test "whatever fails, the new metadata is whole and has its reports, or isn't there"
     with scenarios {
   set_time_limit(120s)
