@@ -183,3 +183,21 @@ fn Pool.write(edit self, start: Int, end: Int, generation: u32, edit changes: Li
     }
   }
 }
+
+test "two pools are taken for one exactly if they have the same workload" (seed: Int) {
+  first = Workload { seed: seed / 2 }
+  second = each(
+    first,
+    Workload { ..first, seed: first.seed + 1 },
+    Workload { ..first, volumes: 2 },
+    Workload { ..first, snapshots: 2 },
+    Workload { ..first, size: 2 },
+    Workload { ..first, chunks: 2 },
+    Workload { ..first, fill: 2 },
+    Workload { ..first, generations: 2 },
+    Workload { ..first, requests: 2 },
+    Workload { ..first, fanout: 2 },
+  )
+
+  expect (Pool(first).geometry == Pool(second).geometry) == (first == second)
+}
