@@ -5,6 +5,7 @@
 // with what makes a repair hard: stale nodes, which point to chunks that now belong to others.
 
 import cli
+import crc
 import random
 import ./block { Body, Commit, Geometry, Mapping, Pointer }
 import ./image { Draft, Head }
@@ -17,7 +18,7 @@ pub type Percent = Int where 0 <= it <= 100
 const longest_request = 32
 
 pub data Workload {
-  seed: Int = 1,               // the same seed makes the same pool
+  seed: Int = 1,               // the same seed and options make the same pool
   volumes: Positive = 3,       // volumes that the pool starts with
   snapshots: u32 = 1,          // snapshots that are taken along the way
   size: Positive = 200_000,    // addresses in each volume
@@ -78,7 +79,10 @@ pub type Pool {
 
 pub fn Pool.new(workload: Workload) -> Pool {
   var rng = random.new(workload.seed)
-  geometry = Geometry { id: rng.next(), chunk_count: workload.chunks, volume_size: workload.size }
+
+  // Workloads that share a seed still make different pools, whose blocks mustn't be mixed.
+  id = crc.crc64(rng.next(), "{workload}")
+  geometry = Geometry { id, chunk_count: workload.chunks, volume_size: workload.size }
   snapshot_generations =
     List.filled_by(workload.snapshots, _ => u32(rng.between(1, workload.generations)))
   Pool {
