@@ -111,6 +111,15 @@ fn with_damaged_twins(damage: Str, scene: fn()) {
   })
 }
 
+test "the same damage, done again, doesn't bring the superblock back" with scenarios {
+  seed = each(1..=6)
+  with_damaged_twins("--seed {seed}", () => {
+    expect succeed("damage bad -o worse --seed {seed}") == "Destroyed 1 of 6 blocks.\n"
+    expect run_command("check worse")
+      == CommandResult { exit_code: 1, stderr: "thinmend: the superblock is damaged\n" }
+  })
+}
+
 test "a pool that lost only its superblock is repaired in full" with scenarios {
   with_damaged_twins("", () => {
     expect succeed("repair bad -o out") == """
