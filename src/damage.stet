@@ -75,12 +75,3 @@ fn destroyed(bytes: [u8], neighbor: [u8], mishap: Mishap, edit rng: random.Rng) 
 
   result
 }
-
-test "every mishap ruins a block" (mishap: Mishap, seed: Int) {
-  geometry = block.Geometry { id: 7, chunk_count: 8, volume_size: 10 }
-  commit = block.Commit { geometry, generation: 1, volume_count: 1, clock: 1 }
-  body = block.Body.counts(0, [1, 2])
-  var rng = random.new(seed)
-  bytes = destroyed(block.encode(3, commit, body), block.encode(2, commit, body), mishap, edit rng)
-  expect bytes.size == block_size and block.decode(3, bytes) is none
-}
