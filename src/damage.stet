@@ -43,7 +43,7 @@ pub fn damage(pool: Image, order: Damage, add: fn([u8]) fails io.Error) -> Toll 
   pool.each_block((number, bytes) => {
     if targets.has(number) or (number > 0 and rng.chance(order.percent / 100.0)) {
       mishap = Mishap.all[rng.below(Mishap.all.size)]
-      add(destroyed(bytes, previous[..bytes.size], mishap, edit rng))
+      add(destroyed(number, bytes, previous[..bytes.size], mishap, edit rng))
       toll.destroyed += 1
     } else {
       add(bytes)
@@ -61,7 +61,13 @@ pub fn damage(pool: Image, order: Damage, add: fn([u8]) fails io.Error) -> Toll 
 }
 
 // A misdirected write leaves a block that has a good checksum, but belongs somewhere else.
-fn destroyed(bytes: [u8], neighbor: [u8], mishap: Mishap, edit rng: random.Rng) -> List<u8> {
+fn destroyed(
+  number: u32,
+  bytes: [u8],
+  neighbor: [u8],
+  mishap: Mishap,
+  edit rng: random.Rng,
+) -> List<u8> {
   var result = copy bytes
   match mishap {
     :zeroed => result.fill(0)
@@ -73,5 +79,7 @@ fn destroyed(bytes: [u8], neighbor: [u8], mishap: Mishap, edit rng: random.Rng) 
     :misdirected => result.copy_from(neighbor)
   }
 
+  // A mishap can undo an earlier one, as when the same bit is flipped again.
+  if block.decode(number, result) is not none { result.fill(0) }
   result
 }

@@ -8,7 +8,8 @@ test "every mishap ruins a block" (mishap: Mishap, seed: Int) {
   commit = block.Commit { geometry, generation: 1, volume_count: 1, clock: 1 }
   body = block.Body.counts(0, [1, 2])
   var rng = random.new(seed)
-  bytes = destroyed(block.encode(3, commit, body), block.encode(2, commit, body), mishap, edit rng)
+  bytes =
+    destroyed(3, block.encode(3, commit, body), block.encode(2, commit, body), mishap, edit rng)
   expect bytes.size == block_size and block.decode(3, bytes) is none
 }
 
