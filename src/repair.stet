@@ -110,9 +110,10 @@ fn next_commit(found: Survey, hints: Hints) -> Commit {
   }
 }
 
-// Saves the ranges that `fill` reports, each with its volume.
-fn save_reports(folder: Path, fill: fn(fn(Int, Range) fails io.Error) fails io.Error) {
-  io.save_with("{folder}/ranges.txt", add_range => io.save_with("{folder}/losses.txt", add_loss => {
+// Saves the ranges that `fill` reports, each with its volume. An `io.Folder` follows no link.
+fn save_reports(path: Path, fill: fn(fn(Int, Range) fails io.Error) fails io.Error) {
+  folder = io.Folder.open_to_edit(path)
+  folder.save_with("ranges.txt", add_range => folder.save_with("losses.txt", add_loss => {
     add_range(ranges.heading)
     add_loss(ranges.heading)
     fill((volume, range) => {
