@@ -72,3 +72,12 @@ test "a write by someone else is noticed" {
   io.open_to_write("pool").add("and after")
   expect file.fail_if_changed() fails io.Error { reason: :changed, .. }
 }
+
+test "a file that takes the name while metadata is being written isn't replaced" {
+  expect save("pool", (edit draft) => {
+    io.save("pool", "precious")
+    head_at(draft.append(commit, empty_leaf()))
+  }) fails io.Error { reason: :exists, .. }
+
+  expect io.read_text("pool") == "precious"
+}
