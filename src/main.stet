@@ -10,6 +10,16 @@ import ./simulation { Workload }
 import ./summary
 import ./survey { Hints, Refusal }
 
+// Outside a repair, which has its own claim, files are only written by the module that won't replace
+// one.
+claim never uses files except [
+  files.read,
+  repair.repair,
+  image.save,
+  image.Draft.append,
+  image.Draft.overwrite,
+]
+
 // Rebuilds a thin pool's damaged address maps, and says which ranges remain uncertain.
 type Command =
   | generate(Output, Workload)              // simulate a pool, and save its metadata
