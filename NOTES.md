@@ -44,9 +44,10 @@
   cause, neither keeps it, even if one of them has since let it go. Mappings that have the same
   chunk, address and birth are taken for a volume and its snapshots.
 - A chunk that only lost mappings used is free in the new metadata, so the pool may overwrite it.
-- No command replaces a file of metadata, and a repair refuses an output folder that holds the
-  original. It does replace losses.txt and ranges.txt, if the folder has no metadata yet, but
-  it stops if either is a symbolic link.
+- No command replaces a file of metadata, unless another program puts it there in the instant
+  between the last look at its name and the rename.
+- A repair refuses an output folder that holds the original. It does replace losses.txt and
+  ranges.txt, if the folder has no metadata yet, but it stops if either is a symbolic link.
 - A read error, or a write to the original by someone else, stops a repair. Copy a failing disk to
   a file first.
 - A simulated pool that runs out of chunks refuses further writes, and `generate` says how many.

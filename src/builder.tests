@@ -1,3 +1,4 @@
+import io
 import system { FakeDisk }
 import ./block { Geometry, Status }
 import ./fixtures { mapped }
@@ -10,6 +11,7 @@ with Fs, Disk, FileInfo, FileControl = FakeDisk.new()
 fn round_trip(spans: [Span]) -> List<Span> {
   geometry = Geometry { id: 7, chunk_count: 100_000, volume_size: 200_000 }
   commit = Commit { geometry, generation: 3, volume_count: 1, clock: 3 }
+  io.remove("pool")
   image.save("pool", (edit draft) => {
     var builder = Builder(commit, 0)
     for span in spans { builder.add(span, edit draft) }

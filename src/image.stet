@@ -58,9 +58,22 @@ pub fn refuse_existing(path: Path) {
   if io.exists(path) { fail io.error(path, :exists) }
 }
 
-// Saves the metadata that `fill` writes. The file appears whole or not at all.
-pub fn save<E>(path: Path, fill: fn(edit Draft) -> Head fails E | io.Error) {
+// Saves a file that mustn't exist. It appears whole or not at all.
+pub fn save_new<E>(path: Path, fill: fn(edit file_changes.Writer) fails E | io.Error) {
+  refuse_existing(path)
   file_changes.save_by_writer(path, (edit writer) => {
+    fill(edit writer)
+
+    // The name may have been taken meanwhile. Syncing first leaves only an instant before the
+    // rename.
+    writer.sync()
+    refuse_existing(path)
+  })
+}
+
+// Saves the metadata that `fill` writes, as a new file.
+pub fn save<E>(path: Path, fill: fn(edit Draft) -> Head fails E | io.Error) {
+  save_new(path, (edit writer) => {
     var draft = Draft { writer: writer.take() }
     head = fill(edit draft)
     draft.finish(head)

@@ -18,6 +18,7 @@ fn mapped(address: u32, chunk: u32, born: u32) -> Span {
 // Two volumes of one leaf each, which are at blocks 2 and 3.
 fn pool_of(first: [Span], second: [Span], counts: [u16], tally: u64 = 20, clock: u64 = 4) -> Pool {
   stamp = Commit { ..commit, clock }
+  io.remove("pool")
   image.save("pool", (edit draft) => {
     place = Place { volume: 0, level: 0, low: 0, high: 10, tally }
     numbers = [

@@ -1,6 +1,7 @@
 // The command line. Each command's work is in a module of its own.
 
 import cli
+import file_changes
 import io
 import ./damage { Damage, NoSuchBlock }
 import ./image
@@ -10,14 +11,14 @@ import ./simulation { Workload }
 import ./summary
 import ./survey { Hints, Refusal }
 
-// Outside a repair, which has its own claim, files are only written by the module that won't replace
+// Outside a repair, which has its own claim, files are only made by the function that won't replace
 // one.
 claim never uses files except [
   files.read,
   repair.repair,
-  image.save,
-  image.Draft.append,
-  image.Draft.overwrite,
+  image.save_new,
+  file_changes.Writer.add,
+  file_changes.Writer.rewrite,
 ]
 
 // Rebuilds a thin pool's damaged address maps, and says which ranges remain uncertain.
@@ -43,7 +44,6 @@ Repair is cli.Cli { out as "-o --out FOLDER", pool_at as "--pool-at BLOCK" }
 Output is cli.Cli { out as "-o --out FILE" }
 
 fn generate(out: Path, workload: Workload) -> u8 {
-  image.refuse_existing(out)
   var pool = simulation.Pool(workload)
   image.save(out, (edit draft) => pool.run(edit draft))
   volumes = pool.trees.size.with_noun("volume", "volumes")
@@ -59,9 +59,11 @@ fn generate(out: Path, workload: Workload) -> u8 {
 
 fn save_damaged(path: Path, out: Path, order: Damage) -> u8 {
   pool = image.open(path)
-  image.refuse_existing(out)
   var toll = damage.Toll { blocks: 0, destroyed: 0 }
-  io.save_with(out, add => { toll = damage.damage(pool, order, add) })
+  image.save_new(out, (edit writer) => {
+    toll = damage.damage(pool, order, bytes => writer.add(bytes))
+  })
+
   Console.print(
     "Destroyed {toll.destroyed.with_commas()} of {toll.blocks.with_noun("block", "blocks")}."
   )
