@@ -101,7 +101,9 @@ of metadata, with 66 million mappings, took 12 seconds and 56 MB of memory.
 **Files** (src/repair.stet)
 - A repair makes its output folder, and then saves metadata, only after finding that the original
   isn't in that folder. That the original's bytes stay the same is only tested.
-- It scans the original at most once, and only succeeds after a check that the file hasn't changed.
+- It scans the original at most once, and only succeeds if the file's size and time are unchanged
+  after its last read.
+- Other commands only make files through one function. That it never replaces one is only tested.
 
 ## What's checked at run time
 If either of the first two checks fails, the repair stops, and saves no metadata or reports.

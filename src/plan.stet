@@ -35,6 +35,7 @@ type Testimony {
 // Returns pieces that cover the whole volume, in order.
 pub fn plan(file: Image, survey: Survey, volume: Size) -> List<Piece> {
   proved require volume < survey.volumes.size and survey.volumes[volume].is_apart()
+  claim if succeeds { covers(result, survey.commit.geometry.volume_size) }
   claim if succeeds {
     every piece in result { has_newest(piece, survey.volumes[volume].levels[0]) }
   }
@@ -62,6 +63,15 @@ pub fn plan(file: Image, survey: Survey, volume: Size) -> List<Piece> {
   })
 }
 
+// The pieces run from 0 to `end`, with no gap and no overlap.
+spec fn covers(pieces: [Piece], end: Int) -> Bool {
+  if pieces.size == 0 { return end == 0 }
+  pieces[0].low == 0
+    and pieces[pieces.size - 1].high == end
+    and (every piece in pieces { piece.low < piece.high })
+    and every i in 1..pieces.size { pieces[i - 1].high == pieces[i].low }
+}
+
 // A piece comes from the newest surviving leaf that reaches into it, and lies inside that leaf.
 spec fn has_newest(piece: Piece, leaves: [Sighting]) -> Bool {
   rivals = leaves.filter(leaf => leaf.low < piece.high and piece.low < leaf.high)
@@ -79,6 +89,15 @@ spec fn allows_branches_read(volume: TrueVolume) -> Bool {
 }
 
 pub fn spans_of(file: Image, leaf: Sighting) -> List<Span> {
+  // They're all that the leaf's own block holds.
+  claim if succeeds {
+    last Image.read(_, number) returned some(found)
+      and number == leaf.block
+      and found.commit.generation == leaf.generation
+      and found.body is :leaf(_, spans)
+      and result == spans
+  }
+
   claim if succeeds {
     block.are_in_order(result) and result.size <= block.max_fanout
   }

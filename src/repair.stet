@@ -41,9 +41,11 @@ pub fn repair(path: Path, folder: Path, hints: Hints) -> Outcome {
 
   claim before image.save(_, _) { io.make_folders(folder, _) returned _ }
 
-  // It scans the file once, and only succeeds if nobody wrote to it meanwhile.
+  // It scans the file once, and only succeeds if that's unchanged after its last read.
   claim image.Image.each_block.calls.size <= 1
   claim if succeeds { image.Image.fail_if_changed returned _ }
+  claim before image.Image.each_block(_, _) { image.Image.fail_if_changed never called }
+  claim before image.Image.read(_, _) { image.Image.fail_if_changed never called }
   claim never uses files except [
     files.read,
     io.make_folders,
