@@ -8,7 +8,19 @@
   node was still in use at the pool's last commit. Its age alone doesn't make it doubtful.
 - **Should a doubtful mapping be live in the new metadata?** It's restored, with a mark. Its chunk
   may have been given to another volume by a commit that left no trace, so it can show that
-  volume's data. The crew has to decide before they let anyone read those ranges.
+  volume's data. The crew has to decide before they let anyone read those ranges. In README.md's
+  drill, 24 of the 2,531 doubtful mappings lead to data that isn't theirs.
+- **Should the chunks of lost mappings be free?** They are, so the pool may overwrite data that
+  could still be dug out by hand: 2,165 chunks in that drill. Holding back every unclaimed chunk
+  would save them, but leave the pool no free space.
+- **Should a valid label be believed?** It is. If the disk dropped the last commit's writes to every
+  label that's left, and all else of that commit is gone, the commit before it is taken for the
+  last, and its maps are reported as recovered, against rule 3. No block can show this. The
+  alternative is to be certain of nothing unless the crew gives `--generation`.
+- **What of a commit that a power cut stopped halfway?** Simulated pools have none. If nodes are
+  newer than the superblock and the labels, they're used, every range is doubtful or lost, and a
+  `--generation` that names the last finished commit is refused. The alternative is for that option
+  to set the newer nodes aside.
 
 ## Rules that must always hold
 1. The damaged original is never modified.
@@ -34,8 +46,8 @@
   survives, no range is certain, unless the crew vouches for the newest generation with
   `--generation`. That's taken on trust. A higher number leaves no range certain, and a lower one is
   refused.
-- A valid label is believed. If the disk dropped the last commit's writes to every label that's
-  left, and all else of that commit is gone, the commit before it is taken for the last.
+- If the last commits left no trace, a snapshot that they took is missing from the new metadata and
+  from both reports. Only the printed summary warns of that.
 - If the file has blocks of several pools and no superblock, the repair refuses to guess. The crew
   chooses with `--pool-at`.
 - A doubtful mapping loses its chunk if any surviving leaf, even a stale one, shows that the chunk
@@ -43,11 +55,13 @@
 - If the surviving leaves show that two owners held a chunk at the same time, which only a bug can
   cause, neither keeps it, even if one of them has since let it go. Mappings that have the same
   chunk, address and birth are taken for a volume and its snapshots.
-- A chunk that only lost mappings used is free in the new metadata, so the pool may overwrite it.
 - No command replaces a file of metadata, unless another program puts it there in the instant
   between the last look at its name and the rename.
 - A repair refuses an output folder that holds the original. It does replace losses.txt and
   ranges.txt, if the folder has no metadata yet, but it stops if either is a symbolic link.
-- A read error, or a write to the original by someone else, stops a repair. Copy a failing disk to
-  a file first.
+- A read error, or a write to the original by someone else, stops a repair. A write is only noticed
+  if it changes the file's size or time. So copy a failing disk, or one that's in use, to a file
+  first.
+- Generated pools are different pools unless all their options are the same.
+- `damage` counts each block that it strikes as destroyed, even one that was damaged already.
 - A simulated pool that runs out of chunks refuses further writes, and `generate` says how many.

@@ -46,7 +46,8 @@ A doubtful range gets the mappings and the gaps that its leaf had. **It may show
 another volume's.** A lost range is left unmapped.
 
 The exit code is 0 if all is well, 1 if a repair leaves ranges uncertain or another command finds
-the pool damaged, and 2 if the command couldn't be done.
+the pool damaged, and 2 if the command couldn't be done. If a summary can't be printed, 0 becomes
+101.
 
 ## How a repair works
 1. **Scan** every block, and note each node that has a valid checksum, key range and generation
@@ -92,15 +93,15 @@ of metadata, with 66 million mappings, took 12 seconds and 56 MB of memory.
 **Settling rival claims** (src/window.stet, src/recount.stet)
 - In each window of chunks, and in whatever order the claims come, a mapping keeps its chunk exactly
   if each other claim shares it, or was last seen before the mapping was made. So no chunk gets two
-  owners.
+  owners. Working out when a claim was last seen is only tested.
 - The window's counts are the numbers of mappings that keep each chunk, and the others are exactly
   those that are marked as losers. No two mappings share a mark.
 - This assumes that both readings of the scratch file give the same claims. Collecting the claims,
   the scratch file itself, and settling and saving every window are only tested.
 
-**Files** (src/repair.stet)
-- A repair makes its output folder, and then saves metadata, only after finding that the original
-  isn't in that folder. That the original's bytes stay the same is only tested.
+**Files** (src/repair.stet, src/main.stet)
+- A repair makes its output folder, and then saves metadata, only after finding that the folder is
+  new, or that the original isn't in it. That the original's bytes stay the same is only tested.
 - It scans the original at most once, and only succeeds if the file's size and time are unchanged
   after its last read.
 - Other commands only make files through one function. That it never replaces one is only tested.
