@@ -165,6 +165,89 @@ test "with no label left, everything is doubtful until the crew gives the genera
   })
 }
 
+// "cut" is a pool that finished generation 5. Of generation 6, which took a snapshot, it has some
+// nodes but no label or superblock. "pool" is the same pool with generation 6 finished.
+fn with_cut_pool(scene: fn()) {
+  with_tool(() => {
+    workload = "--seed 43 --volumes 2 --snapshots 1 --size 60 --chunks 120 --generations 6"
+    expect succeed("generate -o pool {workload} --requests 2 --fanout 8")
+      == "Made a pool of 3 volumes, at generation 6.\n"
+    expect succeed("damage pool -o cut --roots --block 1 --block 4 --block 16")
+      == "Destroyed 7 of 40 blocks.\n"
+    scene()
+  })
+}
+
+test "with no --generation, nothing is set aside, and the summary offers both choices"
+    with scenarios {
+  with_cut_pool(() => {
+    stdout = """
+      Scanned 40 blocks: 7 damaged. The superblock is gone.
+      Generation 6 is the newest that survives, but it may not have been the last.
+      So no range is certain, and a later snapshot would be missing altogether.
+      If the host's logs show that it was the last, repair again with --generation 6.
+      If they show that it never finished, repair again with --generation 5.
+
+      volume  recovered  empty  doubtful  lost
+           0          0      0        60     0
+           1          0      0        60     0
+           2          0      0        60     0
+
+      The new metadata is generation 7, and uses 75 of 120 chunks.
+      Addresses that remain uncertain: 180 doubtful and 0 lost. See losses.txt.
+
+      """
+    expect run_command("repair cut -o plain") == CommandResult { exit_code: 1, stdout }
+  })
+}
+
+test "naming the commit before an unfinished one recovers it in full" with scenarios {
+  with_cut_pool(() => {
+    expect succeed("repair cut -o fixed --generation 5") == """
+      Scanned 40 blocks: 7 damaged. The superblock is gone.
+      Set aside 11 blocks of the unfinished generation 6.
+      The pool's last commit was generation 5.
+
+      volume  recovered  empty  doubtful  lost
+           0         47     13         0     0
+           1         26     34         0     0
+
+      The new metadata is generation 7, and uses 73 of 120 chunks.
+      Nothing is doubtful or lost.
+
+      """
+  })
+}
+
+test "damage to the commit before an unfinished one is judged as usual" with scenarios {
+  with_cut_pool(() => {
+    expect succeed("damage cut -o worse --block 30") == "Destroyed 2 of 40 blocks.\n"
+    stdout = """
+      Scanned 40 blocks: 8 damaged. The superblock is gone.
+      Set aside 11 blocks of the unfinished generation 6.
+      The pool's last commit was generation 5.
+
+      volume  recovered  empty  doubtful  lost
+           0         47     13         0     0
+           1         10     17        30     3
+
+      The new metadata is generation 7, and uses 73 of 120 chunks.
+      Addresses that remain uncertain: 30 doubtful and 3 lost. See losses.txt.
+
+      """
+    expect run_command("repair worse -o partly --generation 5")
+      == CommandResult { exit_code: 1, stdout }
+  })
+}
+
+test "a commit that has a label can't be set aside, and nor can two commits" with scenarios {
+  with_cut_pool(() => {
+    too_low = refusal("--generation is too low, since a block has generation 6")
+    expect run_command("repair pool -o labelled --generation 5") == too_low
+    expect run_command("repair cut -o early --generation 4") == too_low
+  })
+}
+
 test "repair won't write where the original is, or over an earlier repair" with scenarios {
   with_damaged_twins("", () => {
     original = read_file_bytes("bad") else panic("it was just made")
