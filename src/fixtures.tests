@@ -1,7 +1,7 @@
 // Helpers for tests that lay out a damaged pool by hand.
 
 import io
-import ./block { Block, Child, Commit, Geometry, Mapping, Place, Pointer, Span }
+import ./block { Block, Child, Commit, Geometry, Mapping, Place, Pointer, Span, Superblock }
 import ./image { Image }
 
 pub const geometry = Geometry { id: 7, chunk_count: 100, volume_size: 30 }
@@ -31,6 +31,19 @@ pub fn branch(generation: u32, children: [(u32, u32, u32)], tally: u64 = 0) -> B
   })
 
   Block { commit: commit_at(generation), body: :branch(place, items) }
+}
+
+pub fn superblock(generation: u32) -> Block {
+  roots: List<Pointer> = [Pointer { block: 9, generation }]
+  Block {
+    commit: commit_at(generation),
+    body: :superblock(Superblock { roots, counts_from: 0, counts_to: 0 }),
+  }
+}
+
+pub fn foreign(take original: Block) -> Block {
+  original.commit.geometry.id = 8
+  original
 }
 
 // Saves these blocks as the file "pool", with zeros in between.

@@ -9,9 +9,10 @@ import ./truth { TrueVolume, Truth }
 pub data Verdict { status: Status, mapping: Mapping?, cause: Text }
 
 pub data Wreck {
-  before: List<Block>,         // Every block, before the damage.
-  survivors: Map<u32, Block>,  // By block number.
-  generation: u32?,            // What the crew passes as --generation.
+  before: List<Block>,           // Every block, before the damage.
+  survivors: Map<u32, Block>,    // By block number.
+  generation: u32?,              // What the crew passes as --generation.
+  unfinished: List<Block> = [],  // What a later commit wrote before it was cut short.
 }
 
 // A leaf that survives, or that a surviving branch names.
@@ -87,10 +88,11 @@ fn Wreck.volume_verdicts(self, volume: Int, births: Map<u32, u32>) -> List<Verdi
 
 fn lost(cause: Str) -> Verdict { Verdict { status: :lost, mapping: none, cause } }
 
-// The last allocation of each chunk that any surviving leaf shows.
+// The last allocation of each chunk that any surviving leaf shows. That's all that an unfinished
+// commit has a say in.
 fn Wreck.latest_births(self) -> Map<u32, u32> {
   var births = Map<u32, u32>()
-  for _, each in @survivors {
+  for each in @survivors.values() + @unfinished {
     for mapping in spans_in(each).filter_map(span => span.mapping) {
       births[mapping.chunk] = max(births.get(mapping.chunk) else 0, mapping.born)
     }

@@ -25,6 +25,13 @@ data Drill {
   advice: Advice,
 }
 
+// How much a commit had written when the power failed. The disk may have taken it in any order.
+table Cut | percent: Int {
+  early   | 10
+  midway  | 50
+  late    | 100
+}
+
 // What happens to the pool, on top of the blocks that it loses here and there.
 type Accident = nothing | cut_short | run_of_blocks | last_commit | last_nodes | labels
 
@@ -49,21 +56,24 @@ table Scale | volume_size: u32 | chunks: u32 | requests: u32 {
 
 fn destroy(number: Int) { Fs.files["pool"][number * block_size + 70] ^= 1 }
 
-// Saves a simulated pool, and returns each volume's true map.
-fn simulate_pool(drill: Drill, scale: Scale = :small) -> List<List<Mapping?>> {
-  workload = Workload {
+// If there's a cut, the workload has one more commit for it to stop.
+fn workload_of(drill: Drill, scale: Scale, cut: Cut?) -> Workload {
+  Workload {
     seed: drill.seed,
     volumes: 2,
     snapshots: 2,
     size: scale.volume_size,
     chunks: scale.chunks,
-    generations: drill.generations,
+    generations: if cut is none { drill.generations } else { drill.generations + 1 },
     requests: scale.requests,
     fanout: drill.fanout,
   }
+}
 
-  var pool = simulation.Pool(workload)
-  image.save("pool", (edit draft) => pool.run(edit draft))
+// Saves a simulated pool as its last finished commit left it, and returns each volume's true map.
+fn simulate_pool(drill: Drill, scale: Scale = :small, cut: Cut? = none) -> List<List<Mapping?>> {
+  var pool = simulation.Pool(workload_of(drill, scale, cut))
+  image.save("pool", (edit draft) => pool.run_until(drill.generations, edit draft))
   pool.trees.map(tree => {
     var truth = List<Mapping?>.filled(scale.volume_size, none)
     tree.each_span(span => { truth[span.start] = span.mapping })
@@ -72,9 +82,9 @@ fn simulate_pool(drill: Drill, scale: Scale = :small) -> List<List<Mapping?>> {
 }
 
 // Reads every block of a pool that has no damage yet.
-fn whole_blocks() -> List<Block> {
+fn whole_blocks(path: Path = "pool") -> List<Block> {
   var blocks = List<Block>()
-  image.open("pool").each_block((number, bytes) => {
+  image.open(path).each_block((number, bytes) => {
     blocks.push(block.decode(number, bytes) else panic("block {number} is damaged"))
   })
 
@@ -117,6 +127,35 @@ fn inflict(drill: Drill, blocks: [Block]) -> Map<u32, Block> {
   if drill.accident is :cut_short { bytes.truncate(from * block_size + rng.below(block_size)) }
   Fs.files["pool"] = bytes
   spared
+}
+
+// Writes some of the next commit's nodes and counts into the pool, and returns them.
+fn begin_next_commit(
+  drill: Drill,
+  scale: Scale,
+  cut: Cut,
+  edit survivors: Map<u32, Block>,
+) -> List<Block> {
+  var pool = simulation.Pool(workload_of(drill, scale, cut))
+  image.save("finished", (edit draft) => pool.run(edit draft))
+
+  var rng = random.new(drill.seed + i128(2)), written = List<Block>()
+  for number, each in whole_blocks("finished") {
+    if each.commit.generation <= drill.generations or each.body is :label | :superblock(_) {
+      continue
+    }
+
+    if rng.below(100) >= cut.percent { continue }
+    at = number * block_size
+    Fs.files["pool"].grow_to(at + block_size, 0xff)
+    Fs.files["pool"][at..at + block_size].copy_from(
+      block.encode(u32(number), each.commit, each.body)
+    )
+    _ = survivors.swap_remove(u32(number))
+    written.push(each)
+  }
+
+  written
 }
 
 // Reads what a repair saved. It expects a consistent pool, and reports that list every address once
@@ -176,12 +215,16 @@ fn roots_of(file: Image) -> List<Pointer> {
 }
 
 // Runs a drill, and returns the verdict on each address of each volume.
-fn run_drill(drill: Drill, scale: Scale = :small) -> List<List<Verdict>> {
+fn run_drill(drill: Drill, scale: Scale = :small, cut: Cut? = none) -> List<List<Verdict>> {
   Fs.files.clear()
-  truth = simulate_pool(drill, scale)
+  truth = simulate_pool(drill, scale, cut)
   roots = roots_of(image.open("pool"))
   blocks = whole_blocks()
-  survivors = inflict(drill, blocks)
+  var survivors = inflict(drill, blocks), unfinished = List<Block>()
+  if cut is some(when) {
+    unfinished = begin_next_commit(drill, scale, when, edit survivors)
+  }
+
   generation: u32? = match drill.advice {
     :nothing => none
     :last_commit => drill.generations
@@ -190,14 +233,17 @@ fn run_drill(drill: Drill, scale: Scale = :small) -> List<List<Verdict>> {
 
   original = copy Fs.files["pool"]
   outcome = repair("pool", "out", Hints { generation }) catch survey.Refusal(refusal) {
-    expect refusal is :no_pool and survivors.is_empty()
+    expect survivors.is_empty()
+    expect refusal
+      == if unfinished.is_empty() { :no_pool } else { :later_generation(drill.generations + 1) }
     return []
   }
 
   expect Fs.files["pool"] == original
-  expect outcome.survey.blocks - outcome.survey.damaged_blocks == survivors.size
+  expect outcome.survey.blocks - outcome.survey.damaged_blocks == survivors.size + unfinished.size
+  expect outcome.survey.foreign_blocks == 0
   found = verdicts("out")
-  wreck = Wreck { before: blocks, survivors, generation }
+  wreck = Wreck { before: blocks, survivors, generation, unfinished }
   knows_last_commit = wreck.knows_last_commit()
   expect outcome.survey.is_last_commit == knows_last_commit
   if knows_last_commit { expect found.size == truth.size }
@@ -238,6 +284,45 @@ fn run_drill(drill: Drill, scale: Scale = :small) -> List<List<Verdict>> {
 
 test "a repair is right, restores all that survives, and has no needless doubt" (drill: Drill) {
   _ = run_drill(drill)
+}
+
+test "wherever a commit was cut short, naming the one before is as right as any repair" (
+  drill: Drill,
+  cut: Cut,
+) {
+  _ = run_drill(Drill { ..drill, advice: :last_commit }, cut: cut)
+}
+
+test "a cut alone makes nothing doubtful or lost" (drill: Drill, cut: Cut) {
+  unharmed = Drill {
+    ..drill,
+    loss: :nothing,
+    spares_roots: true,
+    accident: :nothing,
+    advice: :last_commit,
+  }
+
+  found = run_drill(unharmed, cut: cut)
+  expect found.size >= 2
+  expect found.all(volume => volume.all(verdict => verdict.status is :recovered | :empty))
+}
+
+test "a long history that ends in a cut meets each accident" {
+  set_time_limit(120s)
+  accident = each(Accident.all)
+  cut = each(Cut.all)
+  drill = Drill {
+    seed: 3 * Int(accident) + Int(cut),
+    generations: 14,
+    fanout: 5,
+    loss: :heavy,
+    spares_roots: false,
+    spares_superblock: cut is :midway,
+    accident,
+    advice: :last_commit,
+  }
+
+  _ = run_drill(drill, cut: cut)
 }
 
 // Generated drills lean toward small pools, so these make sure of long histories.

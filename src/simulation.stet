@@ -95,11 +95,16 @@ pub fn Pool.new(workload: Workload) -> Pool {
   }
 }
 
-// Lives through the whole workload. A real pool would update its counts, labels and superblock in
-// place at each commit, so writing them just once, at the end, leaves the same file.
+// Lives through the whole workload.
 pub fn Pool.run(edit self, edit draft: Draft) -> Head {
+  @run_until(@workload.generations, edit draft)
+}
+
+// Stops after the commit `last`. A real pool would update its counts, labels and superblock in
+// place at each commit, so writing them just once, at the end, leaves the same file.
+pub fn Pool.run_until(edit self, last: Positive, edit draft: Draft) -> Head {
   var head = @commit(1, edit draft)
-  for previous in u32(1)..@workload.generations { head = @commit(previous + 1, edit draft) }
+  for previous in u32(1)..last { head = @commit(previous + 1, edit draft) }
   draft.append_counts(head.commit, 0, @chunks.counts)
   head
 }

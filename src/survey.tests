@@ -1,21 +1,8 @@
 import system { FakeDisk }
-import ./block { Place, Pointer, Superblock }
-import ./fixtures { branch, commit_at, label, lay_out, leaf }
+import ./block { Place }
+import ./fixtures { branch, commit_at, foreign, label, lay_out, leaf, superblock }
 
 with Fs, Disk, FileInfo, FileControl = FakeDisk.new()
-
-fn superblock(generation: u32) -> Block {
-  roots: List<Pointer> = [Pointer { block: 9, generation }]
-  Block {
-    commit: commit_at(generation),
-    body: :superblock(Superblock { roots, counts_from: 0, counts_to: 0 }),
-  }
-}
-
-fn foreign(take original: Block) -> Block {
-  original.commit.geometry.id = 8
-  original
-}
 
 test "a scan lists each level's nodes, and keeps the newest tally" {
   file = lay_out([(2, leaf(3, 0, 10, tally: 50)), (3, branch(1, [(5, 1, 0)])), (5, leaf(1, 0, 30))])
