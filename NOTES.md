@@ -17,12 +17,11 @@
   label that's left, and all else of that commit is gone, the commit before it is taken for the
   last, and its maps are reported as recovered, against rule 3. No block can show this. The
   alternative is to be certain of nothing unless the crew gives `--generation`.
-- **What of a commit that a power cut stopped halfway?** Simulated pools have none. If nodes are
-  newer than the superblock and the labels, they're used, every range is doubtful or lost, and a
-  `--generation` that names the last finished commit is refused. The alternative is for that option
-  to set the newer nodes aside.
 
 ## Rules that must always hold
+"The last commit" is the last that finished. A commit writes its nodes before any label or
+superblock.
+
 1. The damaged original is never modified.
 2. No mapping is invented: each one that's restored is in a surviving node.
 3. What's reported as recovered or empty is exactly what the pool held at its last commit. Anything
@@ -37,15 +36,26 @@
    fills.
 9. A repair takes little memory. It keeps a few dozen bytes for each node and a bit for each slot
    of a leaf, but never the mappings, the reports or a table of all the chunks.
+10. Wherever a commit was cut short, naming the one before it restores nothing that only the
+    unfinished commit wrote. What's reported as recovered or empty is exactly what the pool held at
+    the named commit.
+11. If every node of the named commit's trees survives, with any block of that generation, the cut
+    makes nothing doubtful or lost.
 
 ## Other rules
 - A pool has up to 504 volumes and snapshots, all of one size, and they're never deleted. Addresses,
   chunks, blocks and generations are 32-bit numbers. A snapshot shares its origin's chunks, but has
   its own nodes.
 - Only the superblock or a label (blocks 1, 4, 16, 64…) shows which commit was the last. If none
-  survives, no range is certain, unless the crew vouches for the newest generation with
-  `--generation`. That's taken on trust. A higher number leaves no range certain, and a lower one is
-  refused.
+  of the newest generation survives, no range is certain, unless the crew names the last commit with
+  `--generation`. That's taken on trust. If no block of that generation survives, no range is
+  certain either.
+- `--generation G` may be lower than the chosen pool's newest block only if that's of G+1, no label
+  or superblock of G+1 survives, and some older block does. Any other lower number is refused. A
+  repair without `--generation` sets nothing aside, but offers G if it would be accepted.
+- The blocks of G+1 are then set aside, and aren't counted as damaged or as another pool's. They
+  supply no mapping, gap or snapshot, and neither confirm nor supersede a leaf. Their leaves still
+  count when rival claims are settled, as stale leaves do. The new metadata is generation G+2.
 - If the last commits left no trace, a snapshot that they took is missing from the new metadata and
   from both reports. Only the printed summary warns of that.
 - If the file has blocks of several pools and no superblock, the repair refuses to guess. The crew

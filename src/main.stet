@@ -31,7 +31,7 @@ type Command =
 
 data Repair {
   out: cli.File,     // the folder to put metadata, losses.txt and ranges.txt in
-  generation: u32?,  // the pool's last commit, if it's known and no label survives
+  generation: u32?,  // the last commit that the pool finished, if the host's logs show it
   pool_at: u32?,     // if there are blocks of several pools, repair the one that has this block
 }
 

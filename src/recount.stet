@@ -108,6 +108,9 @@ pub fn collect(file: Image, survey: Survey, plans: [List<Piece>], take scratch: 
     }
   }
 
+  // A commit that never finished may still have written to the chunks that it allocated.
+  for leaf in survey.set_aside.leaves { claims.add_leaf(file, leaf, leaf.low, leaf.high, :witness) }
+
   claims
 }
 

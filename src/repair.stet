@@ -15,6 +15,7 @@ import ./spill
 import ./survey { Hints, Survey }
 
 pub data Outcome {
+  hints: Hints,
   survey: Survey,
   generation: u32,  // Of the new metadata.
   volumes: List<Totals>,
@@ -95,13 +96,13 @@ pub fn repair(path: Path, folder: Path, hints: Hints) -> Outcome {
     Head { commit, roots }
   })
 
-  Outcome { survey: found, generation: commit.generation, volumes, used_chunks }
+  Outcome { hints, survey: found, generation: commit.generation, volumes, used_chunks }
 }
 
-// The new metadata is one commit that rewrites every volume. It comes after any that's known, so
-// that it would outrank the old nodes if it were copied over them.
+// The new metadata is one commit that rewrites every volume. It comes after any that's known, even
+// an unfinished one, so that it would outrank the old nodes if it were copied over them.
 fn next_commit(found: Survey, hints: Hints) -> Commit {
-  last = hints.generation else found.commit.generation
+  last = max(hints.generation else 0, found.generations.newest)
   generation = last.checked_add(1) else fail Obstacle.no_generation_left
   volume_count = u16(found.volumes.size)
   Commit {

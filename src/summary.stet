@@ -26,16 +26,31 @@ fn scan_lines(outcome: Outcome) -> Text {
     }
   )
 
-  if found.is_last_commit {
-    lines.add("The pool's last commit was generation {found.commit.generation}.\n")
-  } else {
-    lines.add(
-      "Generation {found.commit.generation} is the newest that survives, but it may not have been the last.\n"
-    )
-    lines.add("So no range is certain, and a later snapshot would be missing altogether.\n")
-    lines.add(
-      "If the host's logs show that it was the last, repair again with --generation {found.commit.generation}.\n"
-    )
+  if found.set_aside.blocks > 0 {
+    blocks = found.set_aside.blocks.with_noun("block", "blocks")
+    lines.add("Set aside {blocks} of the unfinished generation {found.generations.newest}.\n")
+  }
+
+  lines + last_commit_lines(outcome)
+}
+
+fn last_commit_lines(outcome: Outcome) -> Text {
+  found = outcome.survey
+  newest = found.commit.generation
+  if found.is_last_commit { return "The pool's last commit was generation {newest}.\n" }
+
+  warning = "So no range is certain, and a later snapshot would be missing altogether.\n"
+  if outcome.hints.generation is some(told) {
+    return "No block of generation {told} survives.\n{warning}"
+  }
+
+  var lines =
+    "Generation {newest} is the newest that survives, but it may not have been the last.\n{warning}"
+  lines.add(
+    "If the host's logs show that it was the last, repair again with --generation {newest}.\n"
+  )
+  if found.generations.may_end_in_cut() {
+    lines.add("If they show that it never finished, repair again with --generation {newest - 1}.\n")
   }
 
   lines

@@ -8,6 +8,10 @@ import ./truth { TrueVolume, Truth }
 // A node: where it is, when it was written, and the addresses `low..high` that it describes.
 pub data Sighting { block: u32, generation: u32, low: u32, high: u32 } where low < high
 
+fn Sighting.new(number: u32, generation: u32, place: Place) -> Sighting {
+  Sighting { block: number, generation, low: place.low, high: place.high }
+}
+
 // What survives of one volume's tree, in all its generations.
 pub data Remains {
   levels: List<List<Sighting>> = [[]],  // Leaves come first. Each level is in order of block.
@@ -57,11 +61,27 @@ spec fn Remains.lies_before(self, end: Int) -> Bool {
 // What the crew knows and the blocks may not show.
 pub data Hints { generation: u32? = none, pool_at: u32? = none }
 
+// The generations of a pool's valid blocks, including any that are set aside.
+pub data Generations {
+  oldest: u32 = u32.max_value(),
+  newest: u32 = 0,
+  labeled: u32 = 0,  // The newest of a label or the superblock, or 0 if none survives.
+}
+
+// Whether the crew may name the commit before the newest. A commit writes its nodes before any
+// label or superblock, so one of those shows that it finished.
+pub fn Generations.may_end_in_cut(self) -> Bool { @labeled < @newest and @oldest < @newest }
+
+// The blocks of a commit that never finished. Their leaves only show who was given which chunk.
+pub data SetAside { blocks: Int = 0, leaves: List<Sighting> = [] }
+
 pub data Survey {
-  commit: Commit,        // The newest that left a trace.
-  is_last_commit: Bool,  // Whether it's certain that none came after it.
+  commit: Commit,        // The newest that left a trace, and isn't set aside.
+  is_last_commit: Bool,  // Whether it's certain that none finished after it.
+  generations: Generations,
   has_superblock: Bool,
   volumes: List<Remains>,
+  set_aside: SetAside,
   blocks: Int,
   damaged_blocks: Int,
   foreign_blocks: Int,
@@ -105,10 +125,12 @@ pub Refusal is Shown {
 // The valid blocks that have one geometry.
 type Finds {
   candidate: Candidate,
-  newest: Commit,
-  labeled_generation: u32 = 0,
+  named: u32?,     // What the crew gives as the last commit. Any newer block is set aside.
+  newest: Commit,  // Of the blocks that aren't set aside.
+  generations: Generations = Generations {},
   has_superblock: Bool = false,
   volumes: List<Remains> = [],
+  set_aside: SetAside = SetAside {},
   evidence: ProofOnly<List<(u32, Block)>> = proof_only([]),
 }
   claim every each in @evidence { each.1.commit.geometry == @newest.geometry }
@@ -122,13 +144,14 @@ spec fn Finds.fits(self, truth: Truth) -> Bool {
   (@newest.generation == 0
       or @newest.generation < truth.commit.generation
       or @newest == truth.commit)
-    and (@labeled_generation == 0 or @labeled_generation == truth.commit.generation)
+    and (@generations.labeled == 0 or @generations.labeled == truth.commit.generation)
     and all_fit(@volumes, truth)
 }
 
-fn Finds.new(geometry: Geometry, first_block: u32) -> Finds {
+fn Finds.new(geometry: Geometry, first_block: u32, named: u32?) -> Finds {
   Finds {
     candidate: Candidate { first_block, blocks: 0 },
+    named,
     newest: Commit { geometry, generation: 0, volume_count: 0, clock: 0 },
   }
 }
@@ -168,7 +191,7 @@ pub fn scan(file: Image, hints: Hints) -> Survey {
     if block.decode(number, bytes) is some(found) {
       geometry = found.commit.geometry
       if number == (hints.pool_at else 0) { chosen = geometry }
-      pools.get_or_insert(geometry, Finds(geometry, number)).note(number, found)
+      pools.get_or_insert(geometry, Finds(geometry, number, hints.generation)).note(number, found)
     } else {
       damaged_blocks += 1
     }
@@ -176,18 +199,23 @@ pub fn scan(file: Image, hints: Hints) -> Survey {
 
   geometry = chosen else only_pool(pools, hints)
   finds = pools.swap_remove(geometry) else panic("the chosen pool has a block")
-  newest = finds.newest.generation
-  if hints.generation is some(told) and told < newest { fail Refusal.later_generation(newest) }
+  generations = finds.generations
+  if hints.generation is some(told) and told < generations.newest {
+    is_cut = told == generations.newest - 1 and generations.may_end_in_cut()
+    if not is_cut { fail Refusal.later_generation(generations.newest) }
+  }
 
   Survey {
     commit: finds.newest,
-    is_last_commit: (hints.generation else finds.labeled_generation) == newest,
+    is_last_commit: (hints.generation else generations.labeled) == finds.newest.generation,
+    generations,
     has_superblock: finds.has_superblock,
     blocks,
     damaged_blocks,
     foreign_blocks: blocks - damaged_blocks - finds.candidate.blocks,
     evidence: finds.evidence,
     volumes: take finds.volumes,
+    set_aside: take finds.set_aside,
   }
 }
 
@@ -213,18 +241,31 @@ fn Finds.note(edit self, number: u32, found: Block) {
   generation = found.commit.generation
   @evidence = proof_only(@evidence + [(number, found)])
   @candidate.blocks += 1
+  @generations.note(found)
+  if @named is some(last) and generation > last { return @set_aside.note(number, found) }
+
   if generation > @newest.generation { @newest = found.commit }
   if found.body is :superblock(_) { @has_superblock = true }
-  if found.body is :superblock(_) | :label {
-    @labeled_generation = max(@labeled_generation, generation)
-  }
-
   @volumes.grow_to(found.commit.volume_count, Remains {})
   match found.body {
     :superblock(superblock) => note_roots(edit @volumes, superblock.roots)
     :label | :counts(_, _) => {}  // References are counted afresh.
     :branch(place, _) | :leaf(place, _) =>
       @volumes[place.volume].note_node(number, generation, place)
+  }
+}
+
+fn Generations.note(edit self, found: Block) {
+  generation = found.commit.generation
+  @oldest = min(@oldest, generation)
+  @newest = max(@newest, generation)
+  if found.body is :superblock(_) | :label { @labeled = max(@labeled, generation) }
+}
+
+fn SetAside.note(edit self, number: u32, found: Block) {
+  @blocks += 1
+  if found.body is :leaf(place, _) {
+    @leaves.push(Sighting(number, found.commit.generation, place))
   }
 }
 
@@ -255,12 +296,7 @@ fn Remains.note_node(edit self, number: u32, generation: u32, place: Place) {
 
   @note_change(generation, place.tally)
   @levels.grow_to(Int(place.level) + 1, [])
-  @levels[place.level].push(Sighting {
-    block: number,
-    generation,
-    low: place.low,
-    high: place.high,
-  })
+  @levels[place.level].push(Sighting(number, generation, place))
 }
 
 fn Remains.note_change(edit self, generation: u32, tally: u64?) {
