@@ -248,6 +248,23 @@ test "a commit that has a label can't be set aside, and nor can two commits" wit
   })
 }
 
+test "both reports warn of a snapshot whose commit left no trace" with scenarios {
+  with_cut_pool(() => {
+    // A block has its generation at byte 32.
+    pool = read_file_bytes("pool") else panic("it was just made")
+    numbers = List.filled_by(pool.size / 4096, i => i).filter(i => pool.le32(i * 4096 + 32) == 6)
+    _ = succeed("damage pool -o gone {numbers.map(number => "--block {number}").join(" ")}")
+    expect run_command("repair gone -o out").exit_code == 1
+
+    for name in ["losses.txt", "ranges.txt"] {
+      lines = (read_file("out/{name}") else panic("no {name}")).lines()
+      expect not lines.any(line => line.starts_with("2 "))
+      expect lines[0] == "# volume first last status cause"
+      expect lines[1] == "# no range is certain, and a later snapshot may be missing"
+    }
+  })
+}
+
 test "repair won't write where the original is, or over an earlier repair" with scenarios {
   with_damaged_twins("", () => {
     original = read_file_bytes("bad") else panic("it was just made")
