@@ -11,6 +11,7 @@ import ./fixtures { label, lay_out, leaf, mapped }
 import ./inspect
 import ./model { Verdict, Wreck }
 import ./simulation { Workload }
+import ./summary
 
 with Fs, Disk, FileInfo, FileControl = FakeDisk.new()
 
@@ -159,8 +160,8 @@ fn begin_next_commit(
 }
 
 // Reads what a repair saved. It expects a consistent pool, and reports that list every address once
-// and agree with it.
-fn verdicts(folder: Path) -> List<List<Verdict>> {
+// and agree with it. They have to warn exactly if the last commit isn't known.
+fn verdicts(folder: Path, knows_last_commit: Bool = true) -> List<List<Verdict>> {
   pool = inspect.mount(image.open("{folder}/metadata"))
   _ = pool.check()
   var volumes = List.filled_by(pool.commit.volume_count, volume => {
@@ -178,8 +179,15 @@ fn verdicts(folder: Path) -> List<List<Verdict>> {
   })
 
   lines = io.read_text("{folder}/ranges.txt").lines()
+  var heading: List<Str> = ["# volume first last status cause"]
+  if not knows_last_commit {
+    heading.push("# no range is certain, and a later snapshot may be missing")
+  }
+
+  expect lines.first_items(heading.size) == heading
+
   var listed = List<(Int, Int, Text)>(), saved = List<(Int, Int, Text)>()
-  for line in lines[1..] {
+  for line in lines[heading.size..] {
     words = line.words().list()
     [volume, first, last] = words[..3].filter_map(word => word.to_int()) else panic("{line}")
     for address in first..=last {
@@ -242,11 +250,14 @@ fn run_drill(drill: Drill, scale: Scale = :small, cut: Cut? = none) -> List<List
   expect Fs.files["pool"] == original
   expect outcome.survey.blocks - outcome.survey.damaged_blocks == survivors.size + unfinished.size
   expect outcome.survey.foreign_blocks == 0
-  found = verdicts("out")
   wreck = Wreck { before: blocks, survivors, generation, unfinished }
   knows_last_commit = wreck.knows_last_commit()
   expect outcome.survey.is_last_commit == knows_last_commit
-  if knows_last_commit { expect found.size == truth.size }
+  expect summary.text(outcome).contains("no range is certain") == not knows_last_commit
+  found = verdicts("out", knows_last_commit)
+
+  // No volume is left out of the reports unless they say that one may be.
+  expect found.size == truth.size or io.read_text("out/losses.txt").contains("may be missing")
 
   expected = wreck.verdicts()
   expect found.size == expected.size
@@ -462,11 +473,12 @@ test "losing the superblock and every branch loses nothing" (drill: Drill) {
 }
 
 test "a second repair doesn't forget what the first one doubted or lost" (drill: Drill) {
-  if run_drill(drill).is_empty() { return }
+  first = run_drill(drill)
+  if first.is_empty() { return }
   Fs.files["pool"] = Fs.files["out/metadata"]
   destroy(0)
   _ = repair("pool", "again", Hints {})
-  expect verdicts("again") == verdicts("out").map(volume => volume.map(verdict => {
+  expect verdicts("again") == first.map(volume => volume.map(verdict => {
     Verdict { ..verdict, cause: if verdict.cause == "-" { "-" } else { "earlier-repair" } }
   }))
 }
@@ -484,8 +496,8 @@ test "forged blocks can't make a repair crash, or save an inconsistent pool" (dr
     Fs.files["pool"][at..at + block_size].copy_from(bytes)
   }
 
-  _ = repair("pool", "out", Hints {})
-  _ = verdicts("out")
+  outcome = repair("pool", "out", Hints {})
+  _ = verdicts("out", outcome.survey.is_last_commit)
 }
 
 // A leaf of a pool whose volume is always cut at the addresses 10 and 20.
@@ -524,7 +536,7 @@ test "a mapping keeps its chunk exactly if nobody else is seen to have had it si
 
   _ = lay_out(blocks)
   _ = repair("pool", "out", Hints {})
-  found = verdicts("out")[0]
+  found = verdicts("out", has_label)[0]
 
   // Who had each chunk in each generation. A label shows that the newest leaves lasted to the end.
   var holders = List<(u32, Span)>()
