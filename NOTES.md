@@ -57,7 +57,9 @@ superblock.
   supply no mapping, gap or snapshot, and neither confirm nor supersede a leaf. Their leaves still
   count when rival claims are settled, as stale leaves do. The new metadata is generation G+2.
 - If the last commits left no trace, a snapshot that they took is missing from the new metadata and
-  from both reports. Only the printed summary warns of that.
+  from both reports. So whenever the summary says that no range is certain, both reports have the
+  second line `# no range is certain, and a later snapshot may be missing`. The new metadata doesn't
+  keep that warning, so a repair of it doesn't repeat it.
 - If the file has blocks of several pools and no superblock, the repair refuses to guess. The crew
   chooses with `--pool-at`.
 - A doubtful mapping loses its chunk if any surviving leaf, even a stale one, shows that the chunk

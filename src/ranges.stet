@@ -3,7 +3,12 @@
 import ./block { Status }
 import ./finding { Cause, Finding }
 
-pub const heading = "# volume first last status cause\n"
+// A report may be handed on without the summary, so it says for itself if it may not be whole.
+pub fn heading(is_last_commit: Bool) -> Text {
+  columns = "# volume first last status cause\n"
+  if is_last_commit { return columns }
+  "{columns}# no range is certain, and a later snapshot may be missing\n"
+}
 
 // The addresses `start..end`.
 pub data Range { start: u32, end: u32, status: Status, cause: Cause? }

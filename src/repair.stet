@@ -81,7 +81,7 @@ pub fn repair(path: Path, folder: Path, hints: Hints) -> Outcome {
     })
 
     var roots = List<Pointer>()
-    save_reports(folder, report => {
+    save_reports(folder, ranges.heading(found.is_last_commit), report => {
       for volume, pieces in plans {
         (root, totals) =
           rebuild(file, pieces, losers, commit, u16(volume), edit draft, edit references, report)
@@ -114,11 +114,11 @@ fn next_commit(found: Survey, hints: Hints) -> Commit {
 }
 
 // Saves the ranges that `fill` reports, each with its volume. An `io.Folder` follows no link.
-fn save_reports(path: Path, fill: fn(fn(Int, Range) fails io.Error) fails io.Error) {
+fn save_reports(path: Path, heading: Str, fill: fn(fn(Int, Range) fails io.Error) fails io.Error) {
   folder = io.Folder.open_to_edit(path)
   folder.save_with("ranges.txt", add_range => folder.save_with("losses.txt", add_loss => {
-    add_range(ranges.heading)
-    add_loss(ranges.heading)
+    add_range(heading)
+    add_loss(heading)
     fill((volume, range) => {
       line = range.line(volume)
       add_range(line)
