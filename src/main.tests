@@ -248,6 +248,18 @@ test "a commit that has a label can't be set aside, and nor can two commits" wit
   })
 }
 
+test "new metadata that's copied over the old outranks an unfinished snapshot" with scenarios {
+  with_cut_pool(() => {
+    _ = succeed("repair cut -o fixed --generation 5")
+    cut = read_file_bytes("cut") else panic("it was just made")
+    fixed = read_file_bytes("fixed/metadata") else panic("it was just made")
+    write_file("device", concat([fixed, cut[fixed.size..]]))
+    ran = run_command("repair device -o again")
+    expect read_file("again/ranges.txt") == read_file("fixed/ranges.txt")
+    expect ran.exit_code == 0
+  })
+}
+
 test "both reports warn of a snapshot whose commit left no trace" with scenarios {
   with_cut_pool(() => {
     // A block has its generation at byte 32.
