@@ -478,9 +478,27 @@ test "a second repair doesn't forget what the first one doubted or lost" (drill:
   Fs.files["pool"] = Fs.files["out/metadata"]
   destroy(0)
   _ = repair("pool", "again", Hints {})
-  expect verdicts("again") == first.map(volume => volume.map(verdict => {
+  expect verdicts("again") == inherited(first)
+}
+
+// What a repair of repaired metadata has to say.
+fn inherited(first: [List<Verdict>]) -> List<List<Verdict>> {
+  first.map(volume => volume.map(verdict => {
     Verdict { ..verdict, cause: if verdict.cause == "-" { "-" } else { "earlier-repair" } }
   }))
+}
+
+test "new metadata outranks every old block, even of a commit that was cut short" (
+  drill: Drill,
+  cut: Cut,
+) {
+  first = run_drill(Drill { ..drill, advice: :last_commit }, cut: cut)
+  if first.is_empty() { return }
+  metadata = io.read("out/metadata")
+  Fs.files["pool"].grow_to(metadata.size, 0)
+  Fs.files["pool"][..metadata.size].copy_from(metadata)
+  _ = repair("pool", "again", Hints {})
+  expect verdicts("again") == inherited(first)
 }
 
 // A block with a good checksum may still be nonsense, if a bug wrote it.
