@@ -56,6 +56,8 @@ superblock.
 - The blocks of G+1 are then set aside, and aren't counted as damaged or as another pool's. They
   supply no mapping, gap or snapshot, and neither confirm nor supersede a leaf. Their leaves still
   count when rival claims are settled, as stale leaves do. The new metadata is generation G+2.
+- If the last commit is known, the pool has just that commit's volumes. So a snapshot that was set
+  aside doesn't come back when the new metadata is copied over the old, and that's repaired again.
 - If the last commits left no trace, a snapshot that they took is missing from the new metadata and
   from both reports. So whenever the summary says that no range is certain, both reports have the
   second line `# no range is certain, and a later snapshot may be missing`. The new metadata doesn't

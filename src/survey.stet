@@ -72,8 +72,11 @@ pub data Generations {
 // label or superblock, so one of those shows that it finished.
 pub fn Generations.may_end_in_cut(self) -> Bool { @labeled < @newest and @oldest < @newest }
 
-// The blocks of a commit that never finished. Their leaves only show who was given which chunk.
-pub data SetAside { blocks: Int = 0, leaves: List<Sighting> = [] }
+// What's left of commits that never finished.
+pub data SetAside {
+  blocks: Int = 0,              // Those that are newer than the commit that the crew names.
+  leaves: List<Sighting> = [],  // They only show who was given which chunk.
+}
 
 pub data Survey {
   commit: Commit,        // The newest that left a trace, and isn't set aside.
@@ -198,16 +201,25 @@ pub fn scan(file: Image, hints: Hints) -> Survey {
   })
 
   geometry = chosen else only_pool(pools, hints)
-  finds = pools.swap_remove(geometry) else panic("the chosen pool has a block")
+  var finds = pools.swap_remove(geometry) else panic("the chosen pool has a block")
   generations = finds.generations
   if hints.generation is some(told) and told < generations.newest {
     is_cut = told == generations.newest - 1 and generations.may_end_in_cut()
     if not is_cut { fail Refusal.later_generation(generations.newest) }
   }
 
+  // Volumes are never deleted, so any that the last commit lacks is a snapshot that an earlier
+  // repair set aside.
+  is_last_commit = (hints.generation else generations.labeled) == finds.newest.generation
+  if is_last_commit {
+    for remains in finds.volumes.split_off(finds.newest.volume_count) {
+      finds.set_aside.leaves.extend(remains.levels[0])
+    }
+  }
+
   Survey {
     commit: finds.newest,
-    is_last_commit: (hints.generation else generations.labeled) == finds.newest.generation,
+    is_last_commit,
     generations,
     has_superblock: finds.has_superblock,
     blocks,
