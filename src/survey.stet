@@ -3,7 +3,7 @@
 import system
 import ./block { Block, Commit, Geometry, Place, Pointer }
 import ./image { Image }
-import ./truth { TrueVolume, Truth }
+import ./truth { TrueVolume, Truth, is_unfinished }
 
 // A node: where it is, when it was written, and the addresses `low..high` that it describes.
 pub data Sighting { block: u32, generation: u32, low: u32, high: u32 } where low < high
@@ -55,6 +55,12 @@ pub spec fn Remains.is_apart(self) -> Bool {
 spec fn Remains.lies_before(self, end: Int) -> Bool {
   @is_apart() and every level in @levels {
     every node in level { node.block < end }
+  }
+}
+
+spec fn Remains.has_none_after(self, last: u32) -> Bool {
+  every level in @levels {
+    every node in level { node.generation <= last }
   }
 }
 
@@ -139,8 +145,22 @@ type Finds {
   claim every each in @evidence { each.1.commit.geometry == @newest.geometry }
   claim @newest.volume_count <= @volumes.size
   claim every truth: Truth {
-    if truth.allows_all(@evidence) { @fits(truth) }
+    if truth.allows_all(@evidence, @named) { @fits(truth) }
   }
+
+  claim every each in @evidence { @generations.includes(each.1) }
+  claim @newest.generation <= @generations.newest
+  claim @newest.generation >= 1
+    or @generations == Generations {}
+    or (@named is some(last) and last < @generations.oldest <= @generations.newest)
+  claim if @named is some(last) {
+    @newest.generation <= last and every remains in @volumes { remains.has_none_after(last) }
+  }
+
+spec fn Generations.includes(self, found: Block) -> Bool {
+  found.commit.generation
+    <= if found.body is :superblock(_) | :label { min(@labeled, @newest) } else { @newest }
+}
 
 // A generation of 0 stands for no block yet.
 spec fn Finds.fits(self, truth: Truth) -> Bool {
@@ -168,11 +188,20 @@ pub fn scan(file: Image, hints: Hints) -> Survey {
     every remains in result.volumes { remains.is_apart() }
   }
 
+  // It keeps no node that's newer than the commit that the crew names. The only newer blocks that
+  // it puts up with are those that the next commit could have written before a cut.
+  claim if succeeds and hints.generation is some(last) {
+    (every remains in result.volumes { remains.has_none_after(last) })
+      and every each in result.evidence {
+        each.1.commit.generation <= last or is_unfinished(each.1, last)
+      }
+  }
+
   // Whichever blocks survive, the survey is true of the pool, unless --generation is too low.
   claim every truth: Truth {
     if succeeds
         and truth.is_coherent()
-        and truth.allows_all(result.evidence)
+        and truth.allows_all(result.evidence, hints.generation)
         and (hints.generation else truth.commit.generation) >= truth.commit.generation {
       result.fits(truth)
     }
@@ -182,7 +211,9 @@ pub fn scan(file: Image, hints: Hints) -> Survey {
   var chosen: Geometry? = none
   file.each_block((number, bytes) => {
     invariant every geometry, finds in pools {
-      finds.newest.geometry == geometry and finds.newest.generation >= 1
+      finds.newest.geometry == geometry
+        and finds.named == hints.generation
+        and finds.generations.newest >= 1
     }
 
     invariant every _, finds in pools {
@@ -245,7 +276,9 @@ fn only_pool(pools: Map<Geometry, Finds>, hints: Hints) -> Geometry {
 fn Finds.note(edit self, number: u32, found: Block) {
   proved require block.is_valid(found) and found.commit.geometry == @newest.geometry
   claim @evidence == old @evidence + [(number, found)]
-  claim @newest.geometry == old @newest.geometry and @newest.generation >= 1
+  claim @newest.geometry == old @newest.geometry
+    and @named == old @named
+    and @generations.newest >= 1
   claim if every remains in old @volumes { remains.lies_before(number) } {
     every remains in @volumes { remains.lies_before(number + 1) }
   }
@@ -297,6 +330,10 @@ fn note_roots(edit volumes: List<Remains>, roots: [Pointer]) {
 
 fn Remains.note_node(edit self, number: u32, generation: u32, place: Place) {
   claim if (old self).lies_before(number) { @lies_before(number + 1) }
+  claim every last: u32 {
+    if (old self).has_none_after(last) and generation <= last { @has_none_after(last) }
+  }
+
   claim every volume: TrueVolume {
     node = Pointer { block: number, generation }
     if (old self).fits(volume)

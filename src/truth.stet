@@ -24,8 +24,17 @@ pub spec fn Truth.is_coherent(self) -> Bool {
     }
 }
 
-pub spec fn Truth.allows_all(self, blocks: [(u32, Block)]) -> Bool {
-  every each in blocks { @allows(each.0, each.1) }
+// If the crew names the last commit, the next may have been cut short, and have written anything.
+pub spec fn Truth.allows_all(self, blocks: [(u32, Block)], named: u32?) -> Bool {
+  every each in blocks {
+    @allows(each.0, each.1)
+      or (named == @commit.generation and is_unfinished(each.1, @commit.generation))
+  }
+}
+
+// Whether the commit after `last` could have written this block without finishing.
+pub spec fn is_unfinished(found: Block, last: u32) -> Bool {
+  found.commit.generation == last + 1 and found.body is not :superblock(_) | :label
 }
 
 // Whether the pool could have left this block here. Labels and the superblock are never stale.
