@@ -1,14 +1,17 @@
 import system { FakeDisk }
-import ./block { Block }
-import ./fixtures { branch, label, lay_out, leaf, mapped }
+import ./block { Block, Commit, Place }
+import ./fixtures { branch, commit_at, label, lay_out, leaf, mapped }
 import ./survey { Hints }
 
 with Fs, Disk, FileInfo, FileControl = FakeDisk.new()
 
 // Returns each chunk that's in use with its count, and the block and slot of each loser.
-fn settled(blocks: [(u32, Block)]) -> (List<(Int, Int)>, List<(Int, Int)>) {
+fn settled(
+  blocks: [(u32, Block)],
+  generation: u32? = none,
+) -> (List<(Int, Int)>, List<(Int, Int)>) {
   file = lay_out(blocks)
-  found = survey.scan(file, Hints {})
+  found = survey.scan(file, Hints { generation })
   plans = List.filled_by(found.volumes.size, volume => plan.plan(file, found, volume))
   var used = List<(Int, Int)>()
   losers = collect(file, found, plans, io.open_to_write("scratch")).settle((first, counts) => {
@@ -37,6 +40,22 @@ test "it loses it even if only another stale leaf shows that" {
     (3, leaf(3, 10, 30, [mapped(15, 99, 3)])),
     (5, leaf(4, 10, 30)),
   ])
+  expect used == [(40, 1)] and losers == [(2, 1)]
+}
+
+test "or only a leaf of an unfinished snapshot, whether this repair or an earlier one set it aside" {
+  snapshot = Block {
+    commit: Commit { ..commit_at(3), volume_count: 2 },
+    body: :leaf(Place { volume: 1, level: 0, low: 0, high: 30, tally: 90 }, [
+      mapped(1, 40, 1),
+      mapped(15, 99, 3),
+      mapped(16, 50, 3),
+    ]),
+  }
+
+  last = each(u32(2), 4)
+  stale = leaf(1, 0, 10, [mapped(1, 40, 1), mapped(2, 99, 1)])
+  (used, losers) = settled([(1, label(last)), (2, stale), (3, snapshot)], last)
   expect used == [(40, 1)] and losers == [(2, 1)]
 }
 

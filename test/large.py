@@ -71,9 +71,27 @@ def drill(volumes, size, workload, damage, exit_code):
     shutil.rmtree("drill")
 
 
+def cut_drill(workload, last):
+    """With no snapshots, a workload that's one commit longer has the same history until then."""
+    os.mkdir("drill")
+    run(f"generate -o drill/pool {workload} --snapshots 0 --generations {last}")
+    run(f"generate -o drill/next {workload} --snapshots 0 --generations {last + 1}")
+    blocks = os.path.getsize("drill/next") // 4096
+    labels = " ".join(f"--block {4**power}" for power in range(16) if 4**power < blocks)
+    run(f"damage drill/next -o drill/cut {labels}")
+
+    before = bytes_read()
+    assert "Set aside" in run(f"repair drill/cut -o drill/out --generation {last}")
+    assert bytes_read() - before <= 5.5 * os.path.getsize("drill/cut") + 1_000_000
+    run("check drill/out/metadata")
+    assert run("show drill/out/metadata") == run("show drill/pool")
+    shutil.rmtree("drill")
+
+
 busy = "--chunks 10000000 --generations 40 --requests 300"
 drill(4, 3_000_000, busy, "--roots --percent 1", exit_code=1)
 drill(4, 300_000, busy, "--roots", exit_code=0)
+cut_drill("--size 1000000 --chunks 10000000 --requests 3000", last=30)
 
 largest = 2**32 - 1
 drill(2, largest, f"--volumes 1 --chunks {largest} --fill 0 --requests 1000", "--percent 1", exit_code=1)

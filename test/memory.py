@@ -28,11 +28,16 @@ run("generate -o pool --size 6000000 --chunks 20000000 --generations 40 --reques
 mappings = int(re.search(r"([\d,]+) mappings", run("check pool"))[1].replace(",", ""))
 assert mappings > 10_000_000
 
-# With no label left, every mapping is doubtful, and every stale leaf is read as a witness.
+# With no label left, every mapping is doubtful, and every stale leaf is read as a witness. The
+# last commit can then be set aside, too.
 labels = " ".join(f"--block {4**power}" for power in range(9))
-for damage in ["--roots --percent 2", f"--roots --percent 10 {labels}"]:
+for damage, advice in [
+    ("--roots --percent 2", ""),
+    (f"--roots --percent 10 {labels}", ""),
+    (f"--roots --percent 10 {labels}", "--generation 39"),
+]:
     run(f"damage pool -o bad {damage}")
-    used = peak_bytes("repair bad -o out", exit_code=1) - baseline
+    used = peak_bytes(f"repair bad -o out {advice}", exit_code=1) - baseline
     assert used < mappings, f"after {damage}, {mappings} mappings took {used} bytes"
     os.remove("bad")
     shutil.rmtree("out")
