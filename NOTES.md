@@ -1,22 +1,7 @@
 # Notes
 
 ## Open questions
-- **Whose pools?** SPEC.md speaks of simulated pools and gives no format, so the format is this
-  program's own (src/block.stet). It doesn't read Linux's dm-thin metadata.
-- **What is "an older generation"?** A tree is copied on write, so a node that was written long ago
-  may still be the current one. Here a mapping is doubtful unless the surviving blocks show that its
-  node was still in use at the pool's last commit. Its age alone doesn't make it doubtful.
-- **Should a doubtful mapping be live in the new metadata?** It's restored, with a mark. Its chunk
-  may have been given to another volume by a commit that left no trace, so it can show that
-  volume's data. The crew has to decide before they let anyone read those ranges. In README.md's
-  drill, 24 of the 2,531 doubtful mappings lead to data that isn't theirs.
-- **Should the chunks of lost mappings be free?** They are, so the pool may overwrite data that
-  could still be dug out by hand: 2,165 chunks in that drill. Holding back every unclaimed chunk
-  would save them, but leave the pool no free space.
-- **Should a valid label be believed?** It is. If the disk dropped the last commit's writes to every
-  label that's left, and all else of that commit is gone, the commit before it is taken for the
-  last, and its maps are reported as recovered, against rule 3. No block can show this. The
-  alternative is to be certain of nothing unless the crew gives `--generation`.
+None.
 
 ## Rules that must always hold
 "The last commit" is the last that finished. A commit writes its nodes before any label or
@@ -25,7 +10,8 @@ superblock.
 1. The damaged original is never modified.
 2. No mapping is invented: each one that's restored is in a surviving node.
 3. What's reported as recovered or empty is exactly what the pool held at its last commit. Anything
-   that may be from an older generation is marked as doubtful.
+   that may be from an older generation is marked as doubtful. This rests on a valid label or
+   superblock being believed, and on `--generation` being true.
 4. Every logical range of every volume is reported once, as recovered, empty, doubtful or lost.
 5. No chunk ends up with two owners, unless they share it through a snapshot, and its reference
    count is the number of mappings to it.
@@ -43,6 +29,15 @@ superblock.
     makes nothing doubtful or lost.
 
 ## Other rules
+- The format is the program's own (src/block.stet). It doesn't read Linux's dm-thin metadata.
+- "An older generation" means a node that isn't shown to have been in use at the last commit. Its
+  age alone doesn't make a mapping doubtful.
+- A doubtful mapping stays live in the new metadata, with its mark, though it may show another
+  volume's data.
+- The chunks of lost mappings stay free. README.md has to warn the crew that writing to the repaired
+  pool may overwrite that data.
+- A valid label is believed. If the disk dropped the last commit's writes to every label that's
+  left, and all else of that commit is gone, the commit before it is taken for the last.
 - A pool has up to 504 volumes and snapshots, all of one size, and they're never deleted. Addresses,
   chunks, blocks and generations are 32-bit numbers. A snapshot shares its origin's chunks, but has
   its own nodes.

@@ -43,11 +43,30 @@ one chunk's worth of a volume, and `last` is inclusive.
 | either | earlier-repair | The pool was repaired before, and this range was marked then. |
 
 A doubtful range gets the mappings and the gaps that its leaf had. **It may show old data, or
-another volume's.** A lost range is left unmapped.
+another volume's.** A lost range is left unmapped, and its chunks are free. **Writing to the
+repaired pool may overwrite that data,** so first copy out any that you hope to dig up by hand.
 
 The exit code is 0 if all is well, 1 if a repair leaves ranges uncertain or another command finds
 the pool damaged, and 2 if the command couldn't be done. If a summary can't be printed, 0 becomes
 101.
+
+## Which commit was the last
+"The last commit" is the last that finished. A label or the superblock shows which that was, and is
+believed. If none of the newest generation survives, no range is certain, and a later snapshot may
+be missing. The summary says so, and so does the second line of both reports. Look in the host's
+logs, and repair again with `--generation`. **That number is taken on trust.**
+
+If the power failed during a commit, name the one before it:
+
+    ./thinmend repair cut -o fixed --generation 5
+
+    Scanned 40 blocks: 7 damaged. The superblock is gone.
+    Set aside 11 blocks of the unfinished generation 6.
+    The pool's last commit was generation 5.
+
+Nothing is restored from those blocks, but a doubtful mapping is lost if they show that its chunk
+was given out again. The new metadata is then generation 7. Only the newest generation can be set
+aside, and only if no label or superblock of it survives, and some older block does.
 
 ## How a repair works
 1. **Scan** every block, and note each node that has a valid checksum, key range and generation
@@ -77,11 +96,17 @@ of metadata, with 66 million mappings, took 12 seconds and 56 MB of memory.
 
 **Knowing what's current** (src/survey.stet, src/plan.stet)
 - Whichever blocks are gone, a leaf that's called current was in use at the pool's last commit. That
-  covers the labels, the clock, the tally and the chain of pointers.
+  covers the labels, the clock, the tally and the chain of pointers. If `--generation` names that
+  commit, it holds whatever nodes the next one wrote before it was cut short.
 - This assumes that `--generation` isn't too low, and that the blocks which do survive keep the
   rules in src/truth.stet: tallies and clocks were written correctly, a leaf is only replaced by
-  newer ones, and no label or superblock is stale. It says nothing of forged blocks. That simulated
-  pools keep those rules is only tested, and so is that no current leaf is doubted needlessly.
+  newer ones, and no label or superblock is stale. It says nothing of forged blocks, or of an
+  unfinished commit that isn't set aside. That simulated pools keep those rules is only tested, and
+  so is that no current leaf is doubted needlessly.
+- Whatever the blocks hold, no leaf is chosen that's newer than `--generation`. A scan is refused
+  unless the newer blocks that it found are all of the next generation, and none is a label or the
+  superblock. That it accepts every number that it should is only tested, and so is that the leaves
+  which are set aside count in rival claims.
 
 **Judging addresses** (src/finding.stet, src/ranges.stet)
 - Each span that's judged is one that the chosen leaf has, or a gap that it has, at those addresses.
@@ -119,6 +144,10 @@ If either of the first two checks fails, the repair stops, and saves no metadata
   has to be certain. The reports and the counts have to agree. The damage includes scattered blocks,
   a run of blocks, a file that's cut short, every label and the whole last commit, with and without
   the superblock and `--generation`. Some pools have several windows of chunks.
+- The same drills are run with a random part of one more commit written, and the commit before it
+  named. The cut alone makes nothing doubtful or lost, and the new metadata outranks that commit
+  when it's copied over the old.
+- Both reports warn that a snapshot may be missing exactly when the summary does.
 - On a pool with full-size leaves and dozens of windows, the mappings and the losses agree with a
   model that reads the format for itself (test/rivals.py).
 - In a pool that gave out chunks which weren't free, exactly the mappings that had rivals are lost.
