@@ -7,14 +7,15 @@ None.
 "The last commit" is the last that finished. A commit writes its nodes before any label or
 superblock.
 
-1. The damaged original is never modified.
+1. The damaged original is never modified, and nor are the POOL and DECISIONS of `resolve`.
 2. No mapping is invented: each one that's restored is in a surviving node.
 3. What's reported as recovered or empty is exactly what the pool held at its last commit. Anything
    that may be from an older generation is marked as doubtful. This rests on a valid label or
-   superblock being believed, and on `--generation` being true.
+   superblock being believed, and on `--generation` being true. `resolve` makes a new commit: what
+   the crew accepted or dropped is from then on what the pool held. Nothing else clears a mark.
 4. Every logical range of every volume is reported once, as recovered, empty, doubtful or lost.
 5. No chunk ends up with two owners, unless they share it through a snapshot, and its reference
-   count is the number of mappings to it.
+   count is the number of mappings to it. So none is free while a volume maps it.
 6. New metadata never appears half written, or without its list of losses.
 7. A repair uses only nodes whose checksum, key range and generation numbers are valid.
 8. A repair makes a few passes: one over the whole file, one over the branches and two over the
@@ -27,6 +28,13 @@ superblock.
     the named commit.
 11. If every node of the named commit's trees survives, with any block of that generation, the cut
     makes nothing doubtful or lost.
+12. In `resolve`, an address that was recovered or empty, or that no line covers, keeps its status
+    and its mapping.
+13. A volume only gains a mapping that a volume sharing a chunk with it had at the same address, and
+    that mapping is marked doubtful.
+14. Every line of decisions acts on POOL as it was, so their order doesn't matter. If one is at
+    fault, no file is saved.
+15. `resolve` makes a few passes, and never keeps all the mappings or a table of all the chunks.
 
 ## Other rules
 - The format is the program's own (src/block.stet). It doesn't read Linux's dm-thin metadata.
@@ -71,6 +79,16 @@ superblock.
 - A read error, or a write to the original by someone else, stops a repair. A write is only noticed
   if it changes the file's size or time. So copy a failing disk, or one that's in use, to a file
   first.
+- `resolve` has those last two rules too, for both POOL and DECISIONS. Neither may be a character
+  device such as /dev/null, but DECISIONS may be a pipe.
+- `resolve` reports a fault in POOL before one in DECISIONS, so it reads all of POOL before it
+  refuses a line. Like a repair, it may leave an empty folder when it refuses.
+- `resolve` doesn't read POOL's reference counts, so wrong or damaged ones are no reason to refuse.
+- Two volumes share a chunk if both map it in POOL, even doubtfully, and even if the same run drops
+  it. Sharing with the same third volume isn't enough, and a volume with no mapping can't borrow. A
+  line is refused for that even if it covers nothing lost.
+- In DECISIONS, actions are in lower case, numbers may have leading zeros, a comment may hold any
+  bytes, and a UTF-8 byte-order mark is ignored.
 - Generated pools are different pools unless all their options are the same.
 - `damage` counts each block that it strikes as destroyed, even one that was damaged already.
 - A simulated pool that runs out of chunks refuses further writes, and `generate` says how many.
