@@ -6,7 +6,8 @@ import io
 import ./damage { Damage, NoSuchBlock }
 import ./image
 import ./inspect { Fault }
-import ./repair { Obstacle }
+import ./output { Obstacle }
+import ./repair
 import ./simulation { Workload }
 import ./summary
 import ./survey { Hints, Refusal }

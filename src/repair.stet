@@ -5,11 +5,11 @@ import file_changes
 import io
 import ./audit { Audit }
 import ./block { Commit, Pointer }
-import ./builder { Builder }
 import ./finding
 import ./image { Draft, Head, Image }
+import ./output { Obstacle, VolumeWriter }
 import ./plan { Piece }
-import ./ranges { Ledger, Range, Totals }
+import ./ranges { Range, Totals }
 import ./recount { Losers }
 import ./spill
 import ./survey { Hints, Survey }
@@ -20,17 +20,6 @@ pub data Outcome {
   generation: u32,  // Of the new metadata.
   volumes: List<Totals>,
   used_chunks: Int,
-}
-
-pub type Obstacle = original_in_output | no_generation_left
-
-pub Obstacle is Shown {
-  fn text(self) -> LogLine {
-    match self {
-      :original_in_output => "the damaged pool is inside --out, so choose another folder"
-      :no_generation_left => "the pool has used up its generation numbers"
-    }
-  }
 }
 
 // Repairs the pool at `path`, and saves metadata, losses.txt and ranges.txt in `folder`.
@@ -52,7 +41,7 @@ pub fn repair(path: Path, folder: Path, hints: Hints) -> Outcome {
     io.make_folders,
     io.lock,
     image.save,
-    save_reports,
+    output.save_reports,
     file_changes.create_unnamed,
     spill.Spill.add,
     image.Draft.append,
@@ -81,7 +70,7 @@ pub fn repair(path: Path, folder: Path, hints: Hints) -> Outcome {
     })
 
     var roots = List<Pointer>()
-    save_reports(folder, ranges.heading(found.is_last_commit), report => {
+    output.save_reports(folder, ranges.heading(found.is_last_commit), report => {
       for volume, pieces in plans {
         (root, totals) =
           rebuild(file, pieces, losers, commit, u16(volume), edit draft, edit references, report)
@@ -99,35 +88,13 @@ pub fn repair(path: Path, folder: Path, hints: Hints) -> Outcome {
   Outcome { hints, survey: found, generation: commit.generation, volumes, used_chunks }
 }
 
-// The new metadata is one commit that rewrites every volume. It comes after any that's known, even
-// an unfinished one, so that it would outrank the old nodes if it were copied over them.
+// The new metadata comes after any commit that's known, even an unfinished one, so that it would
+// outrank the old nodes if it were copied over them.
 fn next_commit(found: Survey, hints: Hints) -> Commit {
   last = max(hints.generation else 0, found.generations.newest)
-  generation = last.checked_add(1) else fail Obstacle.no_generation_left
-  volume_count = u16(found.volumes.size)
-  Commit {
-    geometry: found.commit.geometry,
-    generation,
-    volume_count,
-    clock: u64(volume_count) * u64(generation),
-  }
+  output.commit_after(last, found.commit.geometry, u16(found.volumes.size))
 }
 
-// Saves the ranges that `fill` reports, each with its volume. An `io.Folder` follows no link.
-fn save_reports(path: Path, heading: Str, fill: fn(fn(Int, Range) fails io.Error) fails io.Error) {
-  folder = io.Folder.open_to_edit(path)
-  folder.save_with("ranges.txt", add_range => folder.save_with("losses.txt", add_loss => {
-    add_range(heading)
-    add_loss(heading)
-    fill((volume, range) => {
-      line = range.line(volume)
-      add_range(line)
-      if range.is_uncertain() { add_loss(line) }
-    })
-  }))
-}
-
-// Each finding goes to both the new tree and the report, so the two can't disagree.
 fn rebuild(
   file: Image,
   pieces: [Piece],
@@ -138,15 +105,12 @@ fn rebuild(
   edit references: Audit,
   report: fn(Int, Range) fails io.Error,
 ) -> (Pointer, Totals) {
-  var builder = Builder(commit, volume), ledger = Ledger()
+  var writer = VolumeWriter(commit, volume)
   for piece in pieces {
     finding.each_finding(file, piece, losers, found => {
-      builder.add(found.span, edit draft)
-      if found.span.mapping is some(mapping) { references.note_mapping(mapping.chunk) }
-      if ledger.add(found) is some(closed) { report(volume, closed) }
+      writer.add(found, edit draft, edit references, report)
     })
   }
 
-  report(volume, ledger.finish(commit.geometry.volume_size))
-  (builder.finish(edit draft), ledger.totals)
+  writer.finish(edit draft, report)
 }

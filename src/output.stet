@@ -1,0 +1,73 @@
+// Writes what goes in an output folder: each volume's new tree, and the two reports.
+
+import io
+import ./audit { Audit }
+import ./block { Commit, Geometry, Pointer }
+import ./builder { Builder }
+import ./finding { Finding }
+import ./image { Draft }
+import ./ranges { Ledger, Range, Totals }
+
+pub type Obstacle = original_in_output | no_generation_left
+
+pub Obstacle is Shown {
+  fn text(self) -> LogLine {
+    match self {
+      :original_in_output => "the damaged pool is inside --out, so choose another folder"
+      :no_generation_left => "the pool has used up its generation numbers"
+    }
+  }
+}
+
+// New metadata is one commit that rewrites every volume.
+pub fn commit_after(last: u32, geometry: Geometry, volume_count: u16) -> Commit {
+  generation = last.checked_add(1) else fail Obstacle.no_generation_left
+  Commit { geometry, generation, volume_count, clock: u64(volume_count) * u64(generation) }
+}
+
+// Saves the ranges that `fill` reports, each with its volume. An `io.Folder` follows no link.
+pub fn save_reports(
+  path: Path,
+  heading: Str,
+  fill: fn(fn(Int, Range) fails io.Error) fails io.Error,
+) {
+  folder = io.Folder.open_to_edit(path)
+  folder.save_with("ranges.txt", add_range => folder.save_with("losses.txt", add_loss => {
+    add_range(heading)
+    add_loss(heading)
+    fill((volume, range) => {
+      line = range.line(volume)
+      add_range(line)
+      if range.is_uncertain() { add_loss(line) }
+    })
+  }))
+}
+
+// Each of a volume's findings goes to both the new tree and the report, so the two can't disagree.
+pub type VolumeWriter { volume: u16, size: u32, builder: Builder, ledger: Ledger = Ledger() }
+
+pub fn VolumeWriter.new(commit: Commit, volume: u16) -> VolumeWriter {
+  VolumeWriter { volume, size: commit.geometry.volume_size, builder: Builder(commit, volume) }
+}
+
+pub fn VolumeWriter.add(
+  edit self,
+  found: Finding,
+  edit draft: Draft,
+  edit references: Audit,
+  report: fn(Int, Range) fails io.Error,
+) {
+  @builder.add(found.span, edit draft)
+  if found.span.mapping is some(mapping) { references.note_mapping(mapping.chunk) }
+  if @ledger.add(found) is some(closed) { report(@volume, closed) }
+}
+
+// Returns the new tree's root, and how many addresses have each status.
+pub fn VolumeWriter.finish(
+  take self,
+  edit draft: Draft,
+  report: fn(Int, Range) fails io.Error,
+) -> (Pointer, Totals) {
+  report(@volume, @ledger.finish(@size))
+  (@builder.finish(edit draft), @ledger.totals)
+}
