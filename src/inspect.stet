@@ -2,7 +2,7 @@
 // repair, so it can judge what a repair wrote.
 
 import io
-import ./block { Block, Commit, Mapping, Place, Pointer, Span, Superblock }
+import ./block { Block, Child, Commit, Mapping, Place, Pointer, Span, Superblock }
 import ./image { Image }
 
 pub type Fault =
@@ -41,43 +41,85 @@ pub fn mount(take file: Image) -> Pool {
 
 // Passes on the spans of a volume that aren't empty, in order.
 pub fn Pool.each_span<E>(self, volume: Size, visit: fn(Span) fails E | Fault | io.Error) {
-  root = @superblock.roots[volume]
-  some(:branch(found, _) | :leaf(found, _)) =
-    @file.read(root.block)?.body else fail Fault.bad_node(root.block)
-  place = Place { ..found, volume: u16(volume), low: 0, high: @commit.geometry.volume_size }
-  if @walk(root, place, visit) != found.tally { fail Fault.bad_tally(volume) }
+  root = @root(volume)
+  if @walk(root, visit) != root.place.tally { fail Fault.bad_tally(volume) }
 }
 
 // Returns the part of the volume's tally that's below this node.
-fn Pool.walk<E>(
-  self,
-  pointer: Pointer,
-  expected: Place,
-  visit: fn(Span) fails E | Fault | io.Error,
-) -> u64 fails E | Fault | io.Error {
-  node = @file.read(pointer.block) else fail Fault.bad_node(pointer.block)
-  is_named =
-    node.commit.geometry == @commit.geometry and node.commit.generation == pointer.generation
-  match node.body {
-    :leaf(place, spans) if is_named and is_same_place(place, expected) => {
-      for span in spans { visit(span) }
-      u64(place.high - place.low) * u64(pointer.generation)
-    }
-    :branch(place, children) if is_named and is_same_place(place, expected) => {
-      var tally = u64(0)
-      for i, child in children {
-        high = block.child_high(place, children, i)
-        tally += @walk(
-          child.pointer,
-          Place { ..place, level: place.level - 1, low: child.low, high },
-          visit,
-        )
-      }
+fn Pool.walk<E>(self, node: Node, visit: fn(Span) fails E | Fault | io.Error) -> u64
+    fails E | Fault | io.Error {
+  if node.place.level == 0 {
+    for span in node.spans { visit(span) }
+    return u64(node.place.high - node.place.low) * u64(node.generation)
+  }
 
-      tally
-    }
+  var tally = u64(0)
+  for i in 0..node.children.size { tally += @walk(@child(node, i), visit) }
+  tally
+}
+
+// The nodes from a volume's root to the leaf that was last looked in. If addresses are looked up in
+// order, no node has to be read again.
+pub type Cursor { pub readonly volume: u16, path: List<Node> = [] }
+
+pub fn Cursor.new(volume: u16) -> Cursor { Cursor { volume } }
+
+// Returns a span of the cursor's volume that starts at this address. It may be an empty one.
+pub fn Pool.span_from(self, edit cursor: Cursor, address: u32) -> Span {
+  require address < @commit.geometry.volume_size
+
+  edit path = cursor.path
+  while path.last() is some(node) and not (node.place.low <= address < node.place.high) {
+    _ = path.pop()
+  }
+
+  if path.is_empty() { path.push(@root(cursor.volume)) }
+  loop {
+    node = path[path.size - 1]
+    if node.place.level == 0 { return node.span_from(address) }
+    path.push(@child(node, node.children.partition_point(child => child.low <= address) - 1))
+  }
+}
+
+// A leaf has spans, and a branch has children.
+type Node { place: Place, generation: u32, spans: List<Span> = [], children: List<Child> = [] }
+
+fn Node.span_from(self, address: u32) -> Span {
+  next = @spans.get(@spans.partition_point(span => span.end <= address))
+  if next is some(span) and span.start <= address { return Span { ..span, start: address } }
+  Span { start: address, end: next?.start else @place.high, status: :empty, mapping: none }
+}
+
+fn Pool.root(self, volume: Size) -> Node {
+  root = @superblock.roots[volume]
+  some(:branch(found, _) | :leaf(found, _)) =
+    @file.read(root.block)?.body else fail Fault.bad_node(root.block)
+  @node(root, Place { ..found, volume: u16(volume), low: 0, high: @commit.geometry.volume_size })
+}
+
+fn Pool.child(self, parent: Node, index: Size) -> Node {
+  child = parent.children[index]
+  high = block.child_high(parent.place, parent.children, index)
+  @node(child.pointer, Place {
+    ..parent.place,
+    level: parent.place.level - 1,
+    low: child.low,
+    high,
+  })
+}
+
+fn Pool.node(self, pointer: Pointer, expected: Place) -> Node {
+  found = @file.read(pointer.block) else fail Fault.bad_node(pointer.block)
+  generation = found.commit.generation
+  is_named = found.commit.geometry == @commit.geometry and generation == pointer.generation
+  node = match take found.body {
+    :leaf(place, spans) => Node { place, generation, spans }
+    :branch(place, children) => Node { place, generation, children }
     else => fail Fault.bad_node(pointer.block)
   }
+
+  if not is_named or not is_same_place(node.place, expected) { fail Fault.bad_node(pointer.block) }
+  node
 }
 
 // A node keeps the tally of the commit that wrote it, so that may differ from its parent's.

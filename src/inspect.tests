@@ -1,6 +1,7 @@
 import system { FakeDisk }
 import ./block { Geometry }
 import ./image { Head }
+import ./simulation { Workload }
 
 with Fs, Disk, FileInfo, FileControl = FakeDisk.new()
 
@@ -78,4 +79,51 @@ test "show joins the addresses that map to consecutive chunks" {
     1 3 9 lost - -
 
     """
+}
+
+test "a cursor gives the rest of the span or the gap that an address is in" {
+  lost = Span { start: 3, end: 8, status: :lost, mapping: none }
+  gap = Span { ..lost, status: :empty }
+  pool = pool_of([], [mapped(2, 4, 1), lost], [])
+  var cursor = Cursor(1)
+  expect pool.span_from(edit cursor, 0) == Span { ..gap, start: 0, end: 2 }
+  expect pool.span_from(edit cursor, 2) == mapped(2, 4, 1)
+  expect pool.span_from(edit cursor, 5) == Span { ..lost, start: 5 }
+  expect pool.span_from(edit cursor, 8) == Span { ..gap, start: 8, end: 10 }
+}
+
+// A volume of 256 addresses, whose tree has several levels.
+fn deep_pool(seed: Int) -> Pool {
+  var simulated = simulation.Pool(Workload {
+    seed,
+    volumes: 1,
+    snapshots: 0,
+    size: 256,
+    generations: 2,
+    fanout: 3,
+  })
+
+  image.save("pool", (edit draft) => simulated.run(edit draft))
+  mount(image.open("pool"))
+}
+
+test "a cursor finds what a walk does, in any order" (seed: Int, addresses: List<u8>) {
+  pool = deep_pool(seed)
+  var walked = List<Mapping?>.filled(256, none), cursor = Cursor(0)
+  pool.each_span(0, span => { walked[span.start] = span.mapping })
+  for address in addresses {
+    span = pool.span_from(edit cursor, address)
+    expect address == span.start < span.end
+    expect walked[span.start..span.end].all(mapping => mapping == span.mapping)
+  }
+}
+
+test "looking up every address in order reads just what a walk does" {
+  pool = deep_pool(1)
+  at_start = Disk.read_at_yielding.calls.size
+  pool.each_span(0, _ => {})
+  walk = Disk.read_at_yielding.calls.size - at_start
+  var cursor = Cursor(0)
+  for address in u32(0)..256 { _ = pool.span_from(edit cursor, address) }
+  expect walk > 40 and Disk.read_at_yielding.calls.size == at_start + 2 * walk
 }
