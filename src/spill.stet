@@ -32,7 +32,7 @@ pub fn Spill.is_empty(self, index: Size) -> Bool {
 }
 
 // Passes on a bucket's records, in the order that they were added.
-pub fn Spill.each_record(self, index: Size, visit: fn([u8])) {
+pub fn Spill.each_record<E>(self, index: Size, visit: fn([u8]) fails E | io.Error) {
   var page = List.filled(records_per_page * @record_size, u8(0))
   for offset in @buckets[index].pages {
     if @file.read_at(offset, edit page) < page.size { fail @file.error(:changed) }
