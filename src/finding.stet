@@ -6,8 +6,17 @@ import ./image { Image }
 import ./plan { Piece, Source }
 import ./recount { Losers }
 
-// Why a range is doubtful or lost. The first two have the generation of the leaf that was used.
-pub type Cause = superseded(u32) | unconfirmed(u32) | no_node | rival_claim | earlier_repair
+// Why a range is doubtful or lost, or how the crew changed it. The first two have the generation of
+// the leaf that was used, and the last has the volume that lent.
+pub type Cause =
+  | superseded(u32)
+  | unconfirmed(u32)
+  | no_node
+  | rival_claim
+  | earlier_repair
+  | accepted
+  | dropped
+  | borrowed(u16)
 
 pub Cause is Shown {
   fn text(self) -> Text {
@@ -17,6 +26,9 @@ pub Cause is Shown {
       :no_node => "no-node"
       :rival_claim => "rival-claim"
       :earlier_repair => "earlier-repair"
+      :accepted => "accepted"
+      :dropped => "dropped"
+      :borrowed(lender) => "borrowed:{lender}"
     }
   }
 }
@@ -86,7 +98,7 @@ pub fn each_finding(file: Image, piece: Piece, losers: Losers, visit: fn(Finding
   if covered < piece.high { visit(judge(empty(covered, piece.high), source, false)) }
 }
 
-fn empty(start: u32, end: u32) -> Span { Span { start, end, status: :empty, mapping: none } }
+pub fn empty(start: u32, end: u32) -> Span { Span { start, end, status: :empty, mapping: none } }
 
 spec fn is_gap(span: Span, spans: [Span]) -> Bool {
   span.status is :empty

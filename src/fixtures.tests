@@ -2,7 +2,8 @@
 
 import io
 import ./block { Block, Child, Commit, Geometry, Mapping, Place, Pointer, Span, Superblock }
-import ./image { Image }
+import ./builder { Builder }
+import ./image { Head, Image }
 
 pub const geometry = Geometry { id: 7, chunk_count: 100, volume_size: 30 }
 
@@ -13,6 +14,10 @@ pub fn commit_at(generation: u32) -> Commit {
 
 pub fn mapped(address: u32, chunk: u32, born: u32) -> Span {
   Span { start: address, end: address + 1, status: :recovered, mapping: Mapping { chunk, born } }
+}
+
+pub fn unmapped(start: u32, end: u32, status: block.Status) -> Span {
+  Span { start, end, status, mapping: none }
 }
 
 pub fn label(generation: u32) -> Block { Block { commit: commit_at(generation), body: :label } }
@@ -55,5 +60,23 @@ pub fn lay_out(blocks: [(u32, Block)]) -> Image {
   }
 
   io.save("pool", bytes)
+  image.open("pool")
+}
+
+// Saves whole trees for these volumes as the file "pool", with no reference counts.
+pub fn save_volumes(volumes: [List<Span>], generation: u32 = 2) -> Image {
+  volume_count = u16(volumes.size)
+  commit = Commit { geometry, generation, volume_count, clock: u64(volume_count) * u64(generation) }
+  image.save("pool", (edit draft) => {
+    var roots = List<Pointer>()
+    for volume, spans in volumes {
+      var builder = Builder(commit, u16(volume))
+      for span in spans { builder.add(span, edit draft) }
+      roots.push(builder.finish(edit draft))
+    }
+
+    Head { commit, roots }
+  })
+
   image.open("pool")
 }
