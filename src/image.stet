@@ -4,32 +4,24 @@ import file_changes
 import io
 import system
 import ./block { Block, Body, Commit, Pointer, Superblock, block_size }
+import ./original { Original }
 
 const blocks_per_read = 64
 
 // A file of metadata, which is open only for reading.
-pub type Image { file: io.File, as_opened: io.Stat }
+pub type Image { source: Original }
 
-pub fn open(path: Path) -> Image {
-  file = io.open(path)
-  as_opened = file.stat()
-
-  // A device such as /dev/zero never ends, and can't be read twice.
-  if as_opened.kind is :char_device { fail file.error(:not_file) }
-  Image { file, as_opened }
-}
+pub fn open(path: Path) -> Image { Image { source: original.open(path) } }
 
 // Several passes only add up if nobody has written to the file meanwhile.
-pub fn Image.fail_if_changed(self) {
-  if @file.stat() != @as_opened { fail @error(:changed) }
-}
+pub fn Image.fail_if_changed(self) { @source.fail_if_changed() }
 
-pub fn Image.error(self, reason: system.FsError) -> io.Error { @file.error(reason) }
+pub fn Image.error(self, reason: system.FsError) -> io.Error { @source.file.error(reason) }
 
 // Returns none if the block is damaged, or is past the end of the file.
 pub fn Image.read(self, number: u32) -> Block? {
   var bytes = [u8(0); block_size]
-  size = @file.read_at(Int(number) * block_size, edit bytes)
+  size = @source.file.read_at(Int(number) * block_size, edit bytes)
   block.decode(number, bytes[..size])
 }
 
@@ -37,7 +29,7 @@ pub fn Image.read(self, number: u32) -> Block? {
 pub fn Image.each_block<E>(self, visit: fn(u32, [u8]) fails E | io.Error) {
   var buffer = List.filled(blocks_per_read * block_size, u8(0)), next = 0
   loop {
-    size = @file.read_at(next * block_size, edit buffer)
+    size = @source.file.read_at(next * block_size, edit buffer)
     for bytes in buffer[..size].chunks(block_size) {
       visit(u32.of(next) else fail @error(:too_large), bytes)
       next += 1

@@ -28,7 +28,7 @@ pub Fault is Shown {
   }
 }
 
-pub type Pool { file: Image, pub readonly commit: Commit, superblock: Superblock }
+pub type Pool { pub readonly file: Image, pub readonly commit: Commit, superblock: Superblock }
 
 pub fn mount(take file: Image) -> Pool {
   some(Block { commit, body: :superblock(superblock) }) = file.read(0) else fail Fault.no_superblock

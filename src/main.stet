@@ -4,19 +4,22 @@ import cli
 import file_changes
 import io
 import ./damage { Damage, NoSuchBlock }
+import ./decisions { BadLine }
 import ./image
 import ./inspect { Fault }
 import ./output { Obstacle }
 import ./repair
+import ./resolve
 import ./simulation { Workload }
 import ./summary
 import ./survey { Hints, Refusal }
 
-// Outside a repair, which has its own claim, files are only made by the function that won't replace
-// one.
+// Outside `repair` and `resolve`, which have their own claims, files are only made by the function
+// that won't replace one.
 claim never uses files except [
   files.read,
   repair.repair,
+  resolve.resolve,
   image.save_new,
   file_changes.Writer.add,
   file_changes.Writer.rewrite,
@@ -27,6 +30,7 @@ type Command =
   | generate(Output, Workload)              // simulate a pool, and save its metadata
   | damage(pool: cli.File, Output, Damage)  // save a damaged copy of a pool's metadata
   | repair(pool: cli.File, Repair)          // rebuild a pool's maps, and list the losses
+  | resolve(pool: cli.File, Resolve)        // accept, drop or borrow uncertain ranges
   | check(pool: cli.File)                   // test a pool's trees and reference counts
   | show(pool: cli.File)                    // print a healthy or repaired pool's maps
 
@@ -36,12 +40,18 @@ data Repair {
   pool_at: u32?,     // if there are blocks of several pools, repair the one that has this block
 }
 
+data Resolve {
+  decisions: cli.File,  // lines of `volume first last`, and then `accept`, `drop` or `borrow V`
+  out: cli.File,        // the folder to put metadata, losses.txt and ranges.txt in
+}
+
 data Output {
   out: cli.File,  // the file to make, which mustn't exist
 }
 
 Command is cli.Cli
 Repair is cli.Cli { out as "-o --out FOLDER", pool_at as "--pool-at BLOCK" }
+Resolve is cli.Cli { decisions as "DECISIONS", out as "-o --out FOLDER" }
 Output is cli.Cli { out as "-o --out FILE" }
 
 fn generate(out: Path, workload: Workload) -> u8 {
@@ -74,7 +84,16 @@ fn save_damaged(path: Path, out: Path, order: Damage) -> u8 {
 fn repair_pool(path: Path, folder: Path, hints: Hints) -> u8 {
   outcome = repair.repair(path, folder, hints)
   Console.print(summary.text(outcome))
-  if summary.is_complete(outcome) { 0 } else { 1 }
+  if summary.is_complete(outcome.volumes) { 0 } else { 1 }
+}
+
+fn resolve_pool(path: Path, decisions_path: Path, folder: Path) -> u8 {
+  resolution = resolve.resolve(path, decisions_path, folder) catch Fault(fault) {
+    return io.report(2, "thinmend: the pool has a fault, so repair it first: {fault}")
+  }
+
+  Console.print(summary.resolution_text(resolution))
+  if summary.is_complete(resolution.volumes) { 0 } else { 1 }
 }
 
 fn check(path: Path) -> u8 {
@@ -98,6 +117,8 @@ fn run(command: Command) -> u8 {
       hints = Hints { generation: options.generation, pool_at: options.pool_at }
       repair_pool(pool.path(), options.out.path(), hints)
     }
+    :resolve(pool, options) =>
+      resolve_pool(pool.path(), options.decisions.path(), options.out.path())
     :check(pool) => check(pool.path())
     :show(pool) => show(pool.path())
   }
@@ -111,6 +132,7 @@ fn main() -> u8 {
       NoSuchBlock(missing) => io.report(2, "thinmend: {missing}")
       Refusal(refusal) => io.report(2, "thinmend: {refusal}")
       Obstacle(obstacle) => io.report(2, "thinmend: {obstacle}")
+      BadLine(bad_line) => io.report(2, "thinmend: {bad_line}")
       io.Error(failure) => io.report(2, "thinmend: {failure}")
     }
   }

@@ -333,3 +333,127 @@ test "whatever fails, the new metadata is whole and has its reports, or isn't th
 test "two repairs into one folder act as if one ran after the other" with scenarios {
   with_damaged_twins("--block 3", () => check_concurrent("repair bad -o out", "repair a -o out"))
 }
+
+// "fixed/metadata" has doubtful and lost ranges. Its volume 2 is a snapshot of volume 1.
+fn with_repaired_pool(scene: fn()) {
+  with_tool(() => {
+    workload = "--seed 481 --volumes 2 --snapshots 1 --size 60 --chunks 120 --generations 6"
+    expect succeed("generate -o pool {workload} --requests 2 --fanout 8")
+      == "Made a pool of 3 volumes, at generation 6.\n"
+    expect succeed("damage pool -o bad --seed 481 --roots --percent 25")
+      == "Destroyed 17 of 49 blocks.\n"
+    stdout = """
+      Scanned 49 blocks: 17 damaged. The superblock is gone.
+      The pool's last commit was generation 6.
+
+      volume  recovered  empty  doubtful  lost
+           0          5      5        50     0
+           1          6      5        42     7
+           2         16      2         0    42
+
+      The new metadata is generation 7, and uses 76 of 120 chunks.
+      Addresses that remain uncertain: 92 doubtful and 49 lost. See losses.txt.
+
+      """
+    expect run_command("repair bad -o fixed") == CommandResult { exit_code: 1, stdout }
+    scene()
+  })
+}
+
+test "a snapshot borrows what its origin has, and that's doubtful" with scenarios {
+  with_repaired_pool(() => {
+    write_file("borrow.txt", "# Volume 2 is a snapshot of 1.\n2 0 59 borrow 1\n2 0 59 accept\n")
+    stdout = """
+      Addresses changed: 0 accepted, 0 dropped and 35 borrowed.
+
+      volume  recovered  empty  doubtful  lost
+           0          5      5        50     0
+           1          6      5        42     7
+           2         16      2        35     7
+
+      The new metadata is generation 8, and uses 76 of 120 chunks.
+      Addresses that remain uncertain: 127 doubtful and 14 lost. See losses.txt.
+
+      """
+    expect run_command("resolve fixed/metadata borrow.txt -o borrowed")
+      == CommandResult { exit_code: 1, stdout }
+    expect read_file("borrowed/losses.txt") is some(losses)
+      and losses.ends_with("\n2 29 39 doubtful borrowed:1\n2 40 46 lost earlier-repair\n")
+  })
+}
+
+test "a later run accepts what was borrowed, and leaves nothing uncertain" with scenarios {
+  with_repaired_pool(() => {
+    write_file("borrow.txt", "2 0 59 borrow 1\n2 0 59 accept\n")
+    expect run_command("resolve fixed/metadata borrow.txt -o borrowed").exit_code == 1
+    write_file(
+      "finish.txt",
+      "2 0 39 accept\r\n2\t40\t46\tdrop\r\n\r\n0 0 59 accept  # its file system checks out\r\n1 47 59 accept\r\n1 40 46 drop\r\n1 0 39 accept",
+    )
+    stdout = """
+      Addresses changed: 127 accepted, 14 dropped and 0 borrowed.
+
+      volume  recovered  empty  doubtful  lost
+           0         37     23         0     0
+           1         32     28         0     0
+           2         36     24         0     0
+
+      The new metadata is generation 9, and uses 76 of 120 chunks.
+      Nothing is doubtful or lost.
+
+      """
+    expect run_command("resolve borrowed/metadata finish.txt -o done")
+      == CommandResult { exit_code: 0, stdout }
+    expect succeed("check done/metadata").starts_with("The pool is consistent")
+  })
+}
+
+test "a volume lends what it had, though the same run drops it" with scenarios {
+  with_repaired_pool(() => {
+    write_file("drop.txt", "1 0 59 drop\n2 0 6 borrow 1\n")
+    stdout = """
+      Addresses changed: 0 accepted, 49 dropped and 7 borrowed.
+
+      volume  recovered  empty  doubtful  lost
+           0          5      5        50     0
+           1          6     54         0     0
+           2         16      2         7    35
+
+      The new metadata is generation 8, and uses 66 of 120 chunks.
+      Addresses that remain uncertain: 57 doubtful and 35 lost. See losses.txt.
+
+      """
+    expect run_command("resolve fixed/metadata drop.txt -o dropped")
+      == CommandResult { exit_code: 1, stdout }
+  })
+}
+
+fn has_no_output(folder: Str) -> Bool {
+  ["metadata", "losses.txt", "ranges.txt"].all(name => read_file_bytes("{folder}/{name}") is none)
+}
+
+test "a line that borrows from a stranger or overlaps another is refused" with scenarios {
+  with_repaired_pool(() => {
+    write_file("stranger.txt", "0 0 49 accept\n2 0 23 borrow 0\n")
+    expect run_command("resolve fixed/metadata stranger.txt -o stranger")
+      == refusal("line 2: volume 0 shares no chunk with volume 2, so it may be a stranger's")
+    write_file("overlap.txt", "1 0 28 accept\n\n1 28 46 drop\n1 47 60 accept\n")
+    expect run_command("resolve fixed/metadata overlap.txt -o overlap")
+      == refusal("line 3: it overlaps an earlier line (number 1) for the same volume")
+    expect has_no_output("stranger") and has_no_output("overlap")
+  })
+}
+
+test "resolve sends a damaged pool to be repaired" with scenarios {
+  (damage, fault) = each(
+    ("", "the superblock is damaged"),
+    ("--keep-superblock --block 3", "block 3 isn't the node that its parent names"),
+  )
+
+  with_damaged_twins(damage, () => {
+    write_file("decisions", each("", "nonsense"))
+    expect run_command("resolve bad decisions -o out")
+      == refusal("the pool has a fault, so repair it first: {fault}")
+    expect has_no_output("out")
+  })
+}

@@ -8,12 +8,13 @@ import ./finding { Finding }
 import ./image { Draft }
 import ./ranges { Ledger, Range, Totals }
 
-pub type Obstacle = original_in_output | no_generation_left
+pub type Obstacle = original_in_output | input_in_output | no_generation_left
 
 pub Obstacle is Shown {
   fn text(self) -> LogLine {
     match self {
       :original_in_output => "the damaged pool is inside --out, so choose another folder"
+      :input_in_output => "POOL or DECISIONS is inside --out, so choose another folder"
       :no_generation_left => "the pool has used up its generation numbers"
     }
   }
@@ -26,10 +27,10 @@ pub fn commit_after(last: u32, geometry: Geometry, volume_count: u16) -> Commit 
 }
 
 // Saves the ranges that `fill` reports, each with its volume. An `io.Folder` follows no link.
-pub fn save_reports(
+pub fn save_reports<E>(
   path: Path,
   heading: Str,
-  fill: fn(fn(Int, Range) fails io.Error) fails io.Error,
+  fill: fn(fn(Int, Range) fails io.Error) fails E | io.Error,
 ) {
   folder = io.Folder.open_to_edit(path)
   folder.save_with("ranges.txt", add_range => folder.save_with("losses.txt", add_loss => {
@@ -50,7 +51,7 @@ pub fn VolumeWriter.new(commit: Commit, volume: u16) -> VolumeWriter {
   VolumeWriter { volume, size: commit.geometry.volume_size, builder: Builder(commit, volume) }
 }
 
-pub fn VolumeWriter.add(
+pub inline fn VolumeWriter.add(
   edit self,
   found: Finding,
   edit draft: Draft,

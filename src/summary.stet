@@ -1,14 +1,31 @@
-// Words the outcome of a repair for the crew.
+// Words the outcome of a repair, or of the crew's decisions.
 
 import unicode
+import ./ranges { Totals }
 import ./repair { Outcome }
+import ./resolve { Changes, Resolution }
 
-pub fn is_complete(outcome: Outcome) -> Bool {
-  outcome.volumes.all(totals => totals.doubtful == 0 and totals.lost == 0)
+pub fn is_complete(volumes: [Totals]) -> Bool {
+  volumes.all(totals => totals.doubtful == 0 and totals.lost == 0)
 }
 
 pub fn text(outcome: Outcome) -> Text {
-  [scan_lines(outcome), volume_table(outcome), closing_lines(outcome)].join("\n")
+  chunk_count = outcome.survey.commit.geometry.chunk_count
+  closing = closing_lines(outcome.volumes, outcome.generation, outcome.used_chunks, chunk_count)
+  [scan_lines(outcome), volume_table(outcome.volumes), closing].join("\n")
+}
+
+pub fn resolution_text(resolution: Resolution) -> Text {
+  Resolution { commit, changes, volumes, used_chunks } = resolution
+  closing = closing_lines(volumes, commit.generation, used_chunks, commit.geometry.chunk_count)
+  [changes_line(changes), volume_table(volumes), closing].join("\n")
+}
+
+fn changes_line(changes: Changes) -> Text {
+  accepted = changes.accepted.with_commas()
+  dropped = changes.dropped.with_commas()
+  borrowed = changes.borrowed.with_commas()
+  "Addresses changed: {accepted} accepted, {dropped} dropped and {borrowed} borrowed.\n"
 }
 
 fn scan_lines(outcome: Outcome) -> Text {
@@ -56,9 +73,9 @@ fn last_commit_lines(outcome: Outcome) -> Text {
   lines
 }
 
-fn volume_table(outcome: Outcome) -> Text {
+fn volume_table(volumes: [Totals]) -> Text {
   var rows: List<List<Text>> = [["volume", "recovered", "empty", "doubtful", "lost"]]
-  for volume, totals in outcome.volumes {
+  for volume, totals in volumes {
     numbers = [volume, totals.recovered, totals.empty, totals.doubtful, totals.lost]
     rows.push(numbers.map(number => number.with_commas()))
   }
@@ -66,12 +83,12 @@ fn volume_table(outcome: Outcome) -> Text {
   unicode.format_table(rows, [unicode.Align.right; 5])
 }
 
-fn closing_lines(outcome: Outcome) -> Text {
-  capacity = Int(outcome.survey.commit.geometry.chunk_count).with_noun("chunk", "chunks")
-  saved = "The new metadata is generation {outcome.generation}, and uses {outcome.used_chunks.with_commas()} of {capacity}."
-  if is_complete(outcome) { return "{saved}\nNothing is doubtful or lost." }
+fn closing_lines(volumes: [Totals], generation: u32, used_chunks: Int, chunk_count: Int) -> Text {
+  capacity = chunk_count.with_noun("chunk", "chunks")
+  saved = "The new metadata is generation {generation}, and uses {used_chunks.with_commas()} of {capacity}."
+  if is_complete(volumes) { return "{saved}\nNothing is doubtful or lost." }
 
-  doubtful = outcome.volumes.sum(totals => totals.doubtful).with_commas()
-  lost = outcome.volumes.sum(totals => totals.lost).with_commas()
+  doubtful = volumes.sum(totals => totals.doubtful).with_commas()
+  lost = volumes.sum(totals => totals.lost).with_commas()
   "{saved}\nAddresses that remain uncertain: {doubtful} doubtful and {lost} lost. See losses.txt."
 }

@@ -1,0 +1,93 @@
+// Saves a pool's metadata with the crew's decisions applied. One walk of the trees writes the new
+// ones and the reports. A census of what it saw then gives the counts, and may yet refuse it all.
+
+import file_changes
+import io
+import ./audit { Audit }
+import ./block { Commit, Pointer }
+import ./census { Census }
+import ./decisions { Decisions }
+import ./finding { Finding }
+import ./image { Head }
+import ./inspect
+import ./original
+import ./output { Obstacle, VolumeWriter }
+import ./ranges { Totals }
+import ./ruling
+
+// How many addresses each action changed.
+pub data Changes { accepted: Int = 0, dropped: Int = 0, borrowed: Int = 0 }
+
+fn Changes.note(edit self, found: Finding) {
+  length = Int(found.span.end - found.span.start)
+  match found.cause {
+    some(:accepted) => @accepted += length
+    some(:dropped) => @dropped += length
+    some(:borrowed(_)) => @borrowed += length
+    else => {}
+  }
+}
+
+pub data Resolution {
+  commit: Commit,  // Of the new metadata.
+  changes: Changes,
+  volumes: List<Totals>,
+  used_chunks: Int,
+}
+
+// Applies the decisions to the pool at `path`, and saves metadata, losses.txt and ranges.txt in
+// `folder`.
+pub fn resolve(path: Path, decisions_path: Path, folder: Path) -> Resolution {
+  file = image.open(path)
+  decisions_file = original.open(decisions_path)
+  if io.exists(folder) and (io.is_within(path, folder) or io.is_within(decisions_path, folder)) {
+    fail Obstacle.input_in_output
+  }
+
+  io.make_folders(folder)
+  _lock = io.lock("{folder}/")
+  image.refuse_existing("{folder}/metadata")
+
+  pool = inspect.mount(file)
+  commit =
+    output.commit_after(pool.commit.generation, pool.commit.geometry, pool.commit.volume_count)
+  var decided = Decisions(pool.commit)
+  decisions_file.file.each_line(line => decided.add_line(line))
+
+  var changes = Changes {}, volumes = List<Totals>(), used_chunks = 0, references = Audit()
+
+  // Everything happens inside both saves, so a refusal leaves no file.
+  image.save("{folder}/metadata", (edit draft) => {
+    var roots = List<Pointer>()
+    output.save_reports(folder, ranges.heading(is_last_commit: true), report => {
+      var census = Census(pool.commit, file_changes.create_unnamed(folder))
+      for volume in u16(0)..commit.volume_count {
+        var writer = VolumeWriter(commit, volume)
+        ruling.each_finding(pool, volume, decided.list, (found, had) => {
+          writer.add(found, edit draft, edit references, report)
+          census.note(volume, found.span.start, had, found.span.mapping)
+          changes.note(found)
+        })
+
+        (root, totals) = writer.finish(edit draft, report)
+        roots.push(root)
+        volumes.push(totals)
+      }
+
+      kinship = census.finish((first_chunk, counts) => {
+        used_chunks += counts.count(count => count > 0)
+        references.note_counts(first_chunk, counts)
+        draft.append_counts(commit, first_chunk, counts)
+      })
+
+      decided.vet((borrower, lender) => kinship.share_a_chunk(borrower, lender))
+      pool.file.fail_if_changed()
+      decisions_file.fail_if_changed()
+      if not references.is_balanced() { panic("the reference counts don't match the mappings") }
+    })
+
+    Head { commit, roots }
+  })
+
+  Resolution { commit, changes, volumes, used_chunks }
+}
