@@ -8,8 +8,8 @@ import system { FakeDisk }
 import ./block { Block, Geometry, Mapping, Place, Span, Status, block_size }
 import ./damage { Damage }
 import ./fixtures { label, lay_out, leaf, mapped }
-import ./inspect
 import ./model { Verdict, Wreck }
+import ./readback { inherited, verdicts }
 import ./simulation { Workload }
 import ./summary
 
@@ -157,53 +157,6 @@ fn begin_next_commit(
   }
 
   written
-}
-
-// Reads what a repair saved. It expects a consistent pool, and reports that list every address once
-// and agree with it. They have to warn exactly if the last commit isn't known.
-fn verdicts(folder: Path, knows_last_commit: Bool = true) -> List<List<Verdict>> {
-  pool = inspect.mount(image.open("{folder}/metadata"))
-  _ = pool.check()
-  var volumes = List.filled_by(pool.commit.volume_count, volume => {
-    gap = Verdict { status: :empty, mapping: none, cause: "" }
-    var found = List.filled(pool.commit.geometry.volume_size, gap)
-    pool.each_span(volume, span => {
-      found[span.start..span.end].fill(Verdict {
-        ..gap,
-        status: span.status,
-        mapping: span.mapping,
-      })
-    })
-
-    found
-  })
-
-  lines = io.read_text("{folder}/ranges.txt").lines()
-  var heading: List<Str> = ["# volume first last status cause"]
-  if not knows_last_commit {
-    heading.push("# no range is certain, and a later snapshot may be missing")
-  }
-
-  expect lines.first_items(heading.size) == heading
-
-  var listed = List<(Int, Int, Text)>(), saved = List<(Int, Int, Text)>()
-  for line in lines[heading.size..] {
-    words = line.words().list()
-    [volume, first, last] = words[..3].filter_map(word => word.to_int()) else panic("{line}")
-    for address in first..=last {
-      listed.push((volume, address, words[3]))
-      volumes[volume][address].cause = words[4]
-    }
-  }
-
-  for volume, found in volumes {
-    for address, verdict in found { saved.push((volume, address, verdict.status.name)) }
-  }
-
-  expect listed == saved
-  expect io.read_text("{folder}/losses.txt").lines()
-    == lines.filter(line => not line.contains("recovered") and not line.contains("empty"))
-  volumes
 }
 
 // Lists the leaves that can still be reached from this pointer.
@@ -479,13 +432,6 @@ test "a second repair doesn't forget what the first one doubted or lost" (drill:
   destroy(0)
   _ = repair("pool", "again", Hints {})
   expect verdicts("again") == inherited(first)
-}
-
-// What a repair of repaired metadata has to say.
-fn inherited(first: [List<Verdict>]) -> List<List<Verdict>> {
-  first.map(volume => volume.map(verdict => {
-    Verdict { ..verdict, cause: if verdict.cause == "-" { "-" } else { "earlier-repair" } }
-  }))
 }
 
 test "new metadata outranks every old block, even of a commit that was cut short" (
