@@ -4,6 +4,7 @@ import server/scenarios {
   CommandResult, check_all_or_nothing, check_concurrent, read_file, read_file_bytes, run_command,
   write_file,
 }
+import sim
 
 const small_pool = "--size 100 --chunks 400 --generations 6 --requests 2 --fanout 8"
 
@@ -455,5 +456,83 @@ test "resolve sends a damaged pool to be repaired" with scenarios {
     expect run_command("resolve bad decisions -o out")
       == refusal("the pool has a fault, so repair it first: {fault}")
     expect has_no_output("out")
+  })
+}
+
+test "no decisions change nothing but the generation, and the counts are made afresh"
+    with scenarios {
+  with_damaged_twins("--keep-superblock --block 5", () => {
+    expect run_command("check bad").exit_code == 1
+    write_file("decisions", "")
+    expect succeed("resolve bad decisions -o out")
+      .starts_with("Addresses changed: 0 accepted, 0 dropped and 0 borrowed.\n")
+    expect succeed("show out/metadata") == succeed("show a")
+    expect succeed("check out/metadata")
+      == "The pool is consistent, with 20 mappings at generation 2.\n"
+  })
+}
+
+test "resolve won't write where an input is, or over earlier metadata" with scenarios {
+  with_damaged_twins("--keep-superblock", () => {
+    pool = read_file_bytes("a") else panic("it was just made")
+    write_file("first/ranges.txt", pool)
+    write_file("second/losses.txt", "0 0 9 drop")
+    inside = refusal("POOL or DECISIONS is inside --out, so choose another folder")
+    expect run_command("resolve first/ranges.txt second/losses.txt -o first") == inside
+    expect run_command("resolve first/ranges.txt second/losses.txt -o second") == inside
+    _ = succeed("resolve first/ranges.txt second/losses.txt -o out")
+    expect run_command("resolve a second/losses.txt -o out")
+      == refusal(`"out/metadata": it already exists`)
+    expect run_command("resolve a absent -o other") == refusal(`"absent": no such file or folder`)
+    expect read_file_bytes("first/ranges.txt") == pool
+    expect read_file("second/losses.txt") == "0 0 9 drop"
+  })
+}
+
+test "a write to either input stops resolve, until it has read all that it needs" with scenarios {
+  set_time_limit(120s)
+  name = each("a", "decisions")
+  with_damaged_twins("", () => {
+    write_file("decisions", "0 0 9 drop\n")
+    contents = read_file_bytes(name) else panic("it was just made")
+    var exit_codes = List<Int>()
+    for operation in 1..=200 {
+      write_file(name, contents)
+      (ran, write) = sim.pause_at_file_operation(
+        operation,
+        1m,
+        () => run_command("resolve a decisions -o out{operation}"),
+        _ => write_file(name, concat([contents, "\n"])),
+      )
+
+      if write is none { break }
+      exit_codes.push(ran.exit_code)
+      if ran.exit_code != 0 {
+        expect ran.stderr.contains("changed") and has_no_output("out{operation}")
+      }
+    }
+
+    exit_codes.dedup()
+    expect exit_codes == [0, 2, 0]
+  })
+}
+
+test "whatever fails, resolved metadata is whole and has its reports, or isn't there"
+    with scenarios {
+  set_time_limit(120s)
+  with_damaged_twins("--block 3", () => {
+    expect run_command("repair bad -o fixed").exit_code == 1
+    write_file("drop", "1 0 9 drop")
+    check_all_or_nothing("resolve fixed/metadata drop -o out", reads: ["show out/metadata"])
+  })
+}
+
+test "resolve takes turns with another command that has the same folder" with scenarios {
+  set_time_limit(120s)
+  other = each("resolve a drop -o out", "repair bad -o out")
+  with_damaged_twins("--block 3", () => {
+    expect run_command("repair bad -o fixed").exit_code == 1
+    write_file("drop", "1 0 9 drop")
+    check_concurrent("resolve fixed/metadata drop -o out", other)
   })
 }

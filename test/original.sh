@@ -1,5 +1,5 @@
 #!/bin/sh
-# On a real disk, no link in the output folder leads a repair to change the original.
+# On a real disk, no link in the output folder leads a command to change an original.
 set -eu
 
 expect_exit() {
@@ -36,3 +36,26 @@ expect_exit 2 "$PROGRAM" generate -o bad
 # A repair leaves its three files, and no scratch file.
 expect_exit 0 "$PROGRAM" repair bad -o fixed
 [ "$(ls -A fixed | tr '\n' ' ')" = "losses.txt metadata ranges.txt " ]
+
+# The same goes for both inputs of resolve.
+echo "0 0 9 drop" > decisions
+cat fixed/metadata decisions > inputs
+for input in fixed/metadata decisions; do
+  for name in metadata losses.txt ranges.txt; do
+    ln -sf "../$input" "soft-$name/$name"
+    expect_exit 2 "$PROGRAM" resolve fixed/metadata decisions -o "soft-$name"
+  done
+
+  rm hard/*
+  ln "$input" hard/losses.txt
+  expect_exit 0 "$PROGRAM" resolve fixed/metadata decisions -o hard
+  [ "$(ls -A hard | tr '\n' ' ')" = "losses.txt metadata ranges.txt " ]
+  cat fixed/metadata decisions | cmp - inputs
+done
+
+# Decisions may come through a pipe, but not from a device that never ends.
+(sleep 1; echo "0 0 9 drop") | expect_exit 0 "$PROGRAM" resolve fixed/metadata /dev/stdin -o piped
+echo "nonsense" | expect_exit 2 "$PROGRAM" resolve fixed/metadata /dev/stdin -o refused
+grep -q "line 1" err
+expect_exit 2 "$PROGRAM" resolve fixed/metadata /dev/zero -o refused
+[ -z "$(ls -A refused)" ]
