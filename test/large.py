@@ -1,8 +1,9 @@
 #!/usr/bin/env python3
-"""Repairs a large pool, and pools at the format's limits, with the built program."""
+"""Repairs and resolves a large pool, and pools at the format's limits, with the built program."""
 
 import bisect
 import os
+import random
 import shutil
 import subprocess
 
@@ -46,6 +47,60 @@ def bytes_read():
         return int(counters.readline().split()[1])
 
 
+def held_at(runs, volume, address):
+    """Returns the status and the chunk that `show` gives an address."""
+    at = bisect.bisect(runs, (volume, address + 1)) - 1
+    if at < 0 or (runs[at][0], runs[at][2]) <= (volume, address):
+        return "empty", None
+    _, start, _, (status, chunk, _) = runs[at]
+    return status, None if chunk == "-" else int(chunk) + address - start
+
+
+def relatives(runs):
+    """Finds a lender for each volume that has a run of mappings in common with another."""
+    holders, lenders = {}, {}
+    for volume, _, _, (_, chunk, _) in runs:
+        if chunk != "-" and holders.setdefault(chunk, volume) != volume:
+            lenders[volume], lenders[holders[chunk]] = holders[chunk], volume
+    return lenders
+
+
+def resolve_drill(volumes, size, losses):
+    """Cuts the repaired pool into some 100,000 stripes. It drops every third, and keeps the rest."""
+    had = list(rows(run("show drill/out/metadata")))
+    lenders = relatives(had)
+    width = max(volumes * size // 100_000, 1)
+    with open("drill/decisions", "w") as decisions:
+        for volume in range(volumes):
+            keep = ["accept"] + ([f"borrow {lenders[volume]}"] if volume in lenders else [])
+            for first in reversed(range(0, size, width)):
+                for action in ["drop"] if first // width % 3 == 0 else keep:
+                    print(volume, first, min(first + width, size) - 1, action, file=decisions)
+
+    before = bytes_read()
+    command = [PROGRAM, *"resolve drill/out/metadata drill/decisions -o drill/done".split()]
+    exit_code = subprocess.run(command, stdout=subprocess.DEVNULL).returncode
+    # One pass over the pool, one over the scratch file, and about one over the lenders.
+    read = bytes_read() - before - os.path.getsize("drill/decisions")
+    assert read <= 3 * os.path.getsize("drill/out/metadata") + 1_000_000
+    run("check drill/done/metadata")
+    has = list(rows(run("show drill/done/metadata")))
+    assert exit_code == any(status != "mapped" for _, _, _, (status, _, _) in has)
+
+    rng = random.Random(1)
+    for volume, start, end in losses:
+        for address in start, rng.randrange(start, end), end - 1:
+            status, chunk = held_at(had, volume, address)
+            lent_status, lent_chunk = held_at(had, lenders.get(volume, volume), address)
+            if address // width % 3 == 0:
+                expected = "empty", None
+            elif status == "doubtful":
+                expected = "empty" if chunk is None else "mapped", chunk
+            else:
+                expected = "lost" if lent_status == "lost" else "doubtful", lent_chunk
+            assert held_at(has, volume, address) == expected, (volume, address)
+
+
 def drill(volumes, size, workload, damage, exit_code):
     os.mkdir("drill")
     run(f"generate -o drill/pool --size {size} {workload}")
@@ -68,6 +123,9 @@ def drill(volumes, size, workload, damage, exit_code):
         losses = [row[:3] for row in rows(listed.read())]
     certain = certain_runs("drill/out/metadata", losses)
     assert certain and certain == certain_runs("drill/pool", losses)
+
+    resolve_drill(volumes, size, losses)
+    assert certain == certain_runs("drill/done/metadata", losses)
     shutil.rmtree("drill")
 
 
@@ -96,4 +154,5 @@ cut_drill("--size 1000000 --chunks 10000000 --requests 3000", last=30)
 largest = 2**32 - 1
 drill(2, largest, f"--volumes 1 --chunks {largest} --fill 0 --requests 1000", "--percent 1", exit_code=1)
 drill(504, 2000, "--volumes 4 --snapshots 500 --chunks 2000000", "--roots", exit_code=0)
+drill(504, 2000, "--volumes 4 --snapshots 500 --chunks 2000000", "--roots --percent 5", exit_code=1)
 drill(4, 20_000, "--fanout 2", "--roots --percent 1", exit_code=1)
