@@ -56,6 +56,15 @@ pub type Decisions {
   on_doubtful: Layer = Layer {},
   on_lost: Layer = Layer {},
 }
+  claim every decision in @list { fits(decision, @pool) }
+
+spec fn fits(decision: Decision, pool: Commit) -> Bool {
+  decision.volume < pool.volume_count
+    and decision.first <= decision.last < pool.geometry.volume_size
+    and if decision.action is :borrow(lender) {
+      lender < pool.volume_count and lender != decision.volume
+    }
+}
 
 pub fn Decisions.new(pool: Commit) -> Decisions { Decisions { pool } }
 
@@ -72,6 +81,8 @@ pub fn Decisions.add_line(edit self, text: [u8]) {
 
 // Two decisions may overlap only if no address could be changed by both.
 fn Decisions.add(edit self, decision: Decision) {
+  proved require fits(decision, @pool)
+
   if acts_on(decision.action, :doubtful) { @on_doubtful.add(decision) }
   if acts_on(decision.action, :lost) { @on_lost.add(decision) }
   @list.push(decision)
@@ -79,6 +90,11 @@ fn Decisions.add(edit self, decision: Decision) {
 
 // Fails with the first line at fault, if there's one.
 pub fn Decisions.vet(self, share_a_chunk: fn(u16, u16) -> Bool) {
+  claim succeeds
+    == (@bad_line is none and every decision in @list {
+      if decision.action is :borrow(lender) { share_a_chunk(decision.volume, lender) }
+    })
+
   for decision in @list {
     if decision.action is :borrow(lender) and not share_a_chunk(decision.volume, lender) {
       fail BadLine { line: decision.line, flaw: :stranger(decision.volume, lender) }

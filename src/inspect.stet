@@ -67,6 +67,8 @@ pub fn Cursor.new(volume: u16) -> Cursor { Cursor { volume } }
 // Returns a span of the cursor's volume that starts at this address. It may be an empty one.
 pub fn Pool.span_from(self, edit cursor: Cursor, address: u32) -> Span {
   require address < @commit.geometry.volume_size
+  claim cursor.volume == old cursor.volume
+  claim if succeeds { address == result.start < result.end }
 
   edit path = cursor.path
   while path.last() is some(node) and not (node.place.low <= address < node.place.high) {
@@ -83,8 +85,12 @@ pub fn Pool.span_from(self, edit cursor: Cursor, address: u32) -> Span {
 
 // A leaf has spans, and a branch has children.
 type Node { place: Place, generation: u32, spans: List<Span> = [], children: List<Child> = [] }
+  claim block.are_in_order(@spans) and every span in @spans { span.start < span.end }
 
 fn Node.span_from(self, address: u32) -> Span {
+  require @place.low <= address < @place.high
+  claim address == result.start < result.end
+
   next = @spans.get(@spans.partition_point(span => span.end <= address))
   if next is some(span) and span.start <= address { return Span { ..span, start: address } }
   Span { start: address, end: next?.start else @place.high, status: :empty, mapping: none }

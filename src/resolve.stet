@@ -14,6 +14,7 @@ import ./original
 import ./output { Obstacle, VolumeWriter }
 import ./ranges { Totals }
 import ./ruling
+import ./spill
 
 // How many addresses each action changed.
 pub data Changes { accepted: Int = 0, dropped: Int = 0, borrowed: Int = 0 }
@@ -38,6 +39,32 @@ pub data Resolution {
 // Applies the decisions to the pool at `path`, and saves metadata, losses.txt and ranges.txt in
 // `folder`.
 pub fn resolve(path: Path, decisions_path: Path, folder: Path) -> Resolution {
+  // It touches no folder that holds either input.
+  claim before io.make_folders(_, _) {
+    io.exists(folder) returned false
+      or (io.is_within(path, folder) returned false
+        and io.is_within(decisions_path, folder) returned false)
+  }
+
+  claim before image.save(_, _) { io.make_folders(folder, _) returned _ }
+
+  // It only succeeds if the lines pass, and the pool is unchanged after its last read.
+  claim if succeeds {
+    Decisions.vet returned _ and image.Image.fail_if_changed returned _
+  }
+
+  claim before image.Image.read(_, _) { image.Image.fail_if_changed never called }
+  claim never uses files except [
+    files.read,
+    io.make_folders,
+    io.lock,
+    image.save,
+    output.save_reports,
+    file_changes.create_unnamed,
+    spill.Spill.add,
+    image.Draft.append,
+  ]
+
   file = image.open(path)
   decisions_file = original.open(decisions_path)
   if io.exists(folder) and (io.is_within(path, folder) or io.is_within(decisions_path, folder)) {
