@@ -21,6 +21,8 @@ data Reference { volume: u16, address: u32, mapping: Mapping, fate: Fate }
 const record_size = 15
 
 fn to_record(reference: Reference) -> [u8; record_size] {
+  claim from_record(result) == reference
+
   var record = [u8(0); record_size]
   record.store_le32(0, reference.address)
   record.store_le32(4, reference.mapping.chunk)
@@ -73,29 +75,91 @@ pub fn Census.finish(take self, save_counts: fn(u32, [u16]) fails io.Error) -> K
   var window = Window { owners: List.filled(size, Owner {}), counts: List.filled(size, u16(0)) }
   for first in 0..chunk_count by size {
     if @spill.is_empty(first / size) { continue }
-    window.open(u32(first))
-    @spill.each_record(first / size, record => window.note(from_record(record), edit kinship))
+    @count_window(u32(first), edit window, edit kinship)
     save_counts(window.first, window.counts.first_items(chunk_count - first))
   }
 
   kinship
 }
 
+fn Census.count_window(self, first: u32, edit window: Window, edit kinship: Kinship) {
+  claim window.first == first
+
+  // Two volumes become kin exactly if both had a chunk of this window.
+  claim if succeeds { adds_sharers(old kinship, kinship, window.noted) }
+
+  spec earlier = kinship
+  window.open(first)
+  @spill.each_record(first >> @window_bits, record => {
+    invariant adds_sharers(earlier, kinship, window.noted)
+
+    window.note(from_record(record), edit kinship)
+  })
+}
+
+spec fn adds_sharers(earlier: Kinship, later: Kinship, references: [Reference]) -> Bool {
+  later.partners.size == earlier.partners.size and every a in 0..later.partners.size {
+    every b in 0..a {
+      later.has(a, b)
+        == (earlier.has(a, b) or any each in references {
+          each.fate != :gained and each.volume == a and had_chunk(references, b, each.mapping.chunk)
+        })
+    }
+  }
+}
+
+spec fn had_chunk(references: [Reference], volume: Int, chunk: Int) -> Bool {
+  any each in references {
+    each.fate != :gained and each.volume == volume and each.mapping.chunk == chunk
+  }
+}
+
 // Which volumes share a chunk in the old metadata. Only one of two may list the other.
 pub type Kinship { partners: List<BitSet> }
 
 pub fn Kinship.share_a_chunk(self, a: u16, b: u16) -> Bool {
+  claim result == @has(a, b)
+
   @partners[a].has(b) or @partners[b].has(a)
 }
+
+spec fn Kinship.has(self, a: Int, b: Int) -> Bool { @partners[a].has(b) or @partners[b].has(a) }
 
 // Who maps a chunk in the old metadata. A volume and its snapshots agree on the address and the
 // birth, which is 0 if there's nobody.
 type Owner { address: u32 = 0, born: u32 = 0, volumes: BitSet = BitSet.new() }
 
 // The chunks from `first` on.
-type Window { first: u32 = 0, owners: List<Owner>, counts: List<u16> }
+type Window {
+  first: u32 = 0,
+  owners: List<Owner>,
+  counts: List<u16>,
+  noted: ProofOnly<List<Reference>> = proof_only([]),
+}
+  // A chunk's count is the number of new mappings to it.
+  claim every i, count in @counts {
+    count == @noted.count(each => each.fate != :dropped and each.mapping.chunk == @first + i)
+  }
+
+  claim every i, owner in @owners {
+    every volume: Int {
+      owner.volumes.has(volume) == had_chunk(@noted, volume, @first + i)
+    }
+  }
+
+  // No chunk had two owners.
+  claim every i, owner in @owners {
+    every each in @noted {
+      if each.fate != :gained and each.mapping.chunk == @first + i {
+        each.address == owner.address and each.mapping.born == owner.born and owner.born != 0
+      }
+    }
+  }
 
 fn Window.open(edit self, first: u32) {
+  claim @first == first and @noted.is_empty()
+
+  @noted = proof_only([])
   @first = first
   @counts.fill(0)
   for edit owner in @owners {
@@ -105,6 +169,21 @@ fn Window.open(edit self, first: u32) {
 }
 
 fn Window.note(edit self, reference: Reference, edit kinship: Kinship) {
+  require reference.mapping.born != 0
+  claim @first == old @first and kinship.partners.size == old kinship.partners.size
+  claim if succeeds { @noted == old @noted + [reference] }
+  claim if succeeds {
+    every a, partners in kinship.partners {
+      every b: Int {
+        partners.has(b)
+          == ((old kinship).partners[a].has(b)
+            or (reference.fate != :gained
+              and reference.volume == a
+              and had_chunk(old @noted, b, reference.mapping.chunk)))
+      }
+    }
+  }
+
   Mapping { chunk, born } = reference.mapping
   if reference.fate.is_old {
     edit owner = @owners[chunk - @first]
@@ -119,4 +198,5 @@ fn Window.note(edit self, reference: Reference, edit kinship: Kinship) {
   }
 
   if reference.fate.is_new { @counts[chunk - @first] += 1 }
+  @noted = proof_only(@noted + [reference])
 }
