@@ -15,18 +15,19 @@ pub fn newest(nodes: [Sighting], size: u32) -> List<Stretch> {
 
   var by_low = List<Size>.filled_by(nodes.size, i => i)
   by_low.sort_by_int(i => nodes[i].low)
-  prove every i in 0..nodes.size { by_low.has(i) }
+  prove every i in 0..nodes.size { by_low.has(i) }  // Sorting loses no node.
 
   // The heap has the nodes that start at or before `at`. Those that have ended leave it lazily.
   var stretches = List<Stretch>(), started = Heap<Size>(), next: Size = 0, at = u32(0)
   while at < size {
     invariant every i in started.items() { i < nodes.size and nodes[i].low <= at }
     invariant is_waiting(nodes, by_low[..next], started.items(), at)
-    invariant is_heap(started.items(), (a, b) => is_above(nodes, a, b))
-    invariant covers(stretches, at)
-    invariant every stretch in stretches { shows_newest(nodes, stretch) }
+    invariant is_heap(started.items(), (a, b) => is_above(nodes, a, b))  // The newest is on top.
+    invariant covers(stretches, at)  // Everything before `at` is done.
+    invariant every stretch in stretches { shows_newest(nodes, stretch) }  // And it's right.
 
     while next < by_low.size and nodes[by_low[next]].low <= at {
+      // Each node that has started is in the heap, unless it has ended.
       invariant is_waiting(nodes, by_low[..next], started.items(), at)
 
       started.push(by_low[next], (a, b) => is_above(nodes, a, b))
