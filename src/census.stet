@@ -147,10 +147,10 @@ type Window {
     }
   }
 
-  // No chunk had two owners.
+  // No chunk has two owners, in the old metadata or the new.
   claim every i, owner in @owners {
     every each in @noted {
-      if each.fate != :gained and each.mapping.chunk == @first + i {
+      if each.mapping.chunk == @first + i {
         each.address == owner.address and each.mapping.born == owner.born and owner.born != 0
       }
     }
@@ -185,15 +185,17 @@ fn Window.note(edit self, reference: Reference, edit kinship: Kinship) {
   }
 
   Mapping { chunk, born } = reference.mapping
-  if reference.fate.is_old {
-    edit owner = @owners[chunk - @first]
-    if owner.born != 0 and (owner.born != born or owner.address != reference.address) {
-      fail Fault.rival_claims(chunk)
-    }
+  edit owner = @owners[chunk - @first]
 
+  // A gained mapping is a copy of an old one, so it shows a rival too, before a count can overflow.
+  if owner.born != 0 and (owner.born != born or owner.address != reference.address) {
+    fail Fault.rival_claims(chunk)
+  }
+
+  owner.address = reference.address
+  owner.born = born
+  if reference.fate.is_old {
     kinship.partners[reference.volume].add_all(owner.volumes)
-    owner.address = reference.address
-    owner.born = born
     owner.volumes.add(reference.volume)
   }
 

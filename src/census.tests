@@ -52,6 +52,13 @@ test "a chunk's second owner is found, even if it's dropped" {
   expect take_census([rival, reference(0, 600)]) fails Fault.rival_claims(600)
 }
 
+test "a chunk's rival owners are found even if all their mappings are borrowed first" {
+  borrowed =
+    List.filled_by(70_000, i => Reference { ..reference(0, 600, :gained), address: u32(i) })
+  lent = borrowed.map(each => Reference { ..each, volume: 1, fate: :kept })
+  expect take_census(borrowed + lent) fails Fault.rival_claims(600)
+}
+
 // These are at the edges of a set's words, and of windows.
 const volumes: List<u16> = [0, 1, 63, 64, 503]
 const chunks: List<u32> = [0, 511, 512, 1536, 1999]
