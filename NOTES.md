@@ -87,6 +87,8 @@ superblock.
 - Two volumes share a chunk if both map it in POOL, even doubtfully, and even if the same run drops
   it. Sharing with the same third volume isn't enough, and a volume with no mapping can't borrow. A
   line is refused for that even if it covers nothing lost.
+- `resolve` goes by POOL's superblock, and scans nothing else. So its generation is the next after
+  that one, even if the file also has blocks of an unfinished commit.
 - In DECISIONS, actions are in lower case, numbers may have leading zeros, a comment may hold any
   bytes, and a UTF-8 byte-order mark is ignored.
 - Generated pools are different pools unless all their options are the same.

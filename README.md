@@ -1,8 +1,8 @@
 # thinmend
 
 Rebuilds a thin pool's damaged address maps from the tree nodes that survive, and says exactly which
-ranges remain uncertain. It also makes and damages the simulated pools that it repairs. Their format
-is described at the top of src/block.stet.
+ranges remain uncertain, so that the crew can decide them. It also makes and damages the simulated
+pools that it repairs. Their format is described at the top of src/block.stet.
 
 ## A drill
 
@@ -46,9 +46,52 @@ A doubtful range gets the mappings and the gaps that its leaf had. **It may show
 another volume's.** A lost range is left unmapped, and its chunks are free. **Writing to the
 repaired pool may overwrite that data,** so first copy out any that you hope to dig up by hand.
 
-The exit code is 0 if all is well, 1 if a repair leaves ranges uncertain or another command finds
-the pool damaged, and 2 if the command couldn't be done. If a summary can't be printed, 0 becomes
-101.
+The exit code is 0 if all is well, 1 if `repair` or `resolve` leaves ranges uncertain or another
+command finds the pool damaged, and 2 if the command couldn't be done. If a summary can't be printed,
+0 becomes 101.
+
+## Deciding the uncertain ranges
+To go on with the drill, write lines of `volume first last action`, in a file such as first.txt:
+
+    0 0 199999 accept    # its file system checks out
+    1 0 199999 drop      # this one's doesn't
+    2 0 199999 borrow 3  # volume 3 is a snapshot of 2
+    3 0 199999 borrow 2
+
+| Action | Cause | What it does |
+|-|-|-|
+| accept | accepted | A doubtful mapping becomes recovered, and a doubtful gap becomes empty. |
+| drop | dropped | A doubtful or lost address becomes empty. Its chunk is freed if nothing else maps it. |
+| borrow V | borrowed:V | A lost address takes V's mapping or gap, and becomes doubtful, unless V is lost there too. |
+
+    ./thinmend resolve fixed/metadata first.txt -o borrowed
+
+    Addresses changed: 1,769 accepted, 4,629 dropped and 5,155 borrowed.
+
+    volume  recovered    empty  doubtful   lost
+         0     99,875   98,507         0  1,618
+         1     99,964  100,036         0      0
+         2     99,189   97,603     3,193     15
+         3     99,239   97,653     3,093     15
+
+    The new metadata is generation 32, and uses 302,604 of 500,000 chunks.
+    Addresses that remain uncertain: 6,286 doubtful and 1,648 lost. See losses.txt.
+
+It saves the same three files as a repair. **Borrowed data may be older or newer than what was
+lost,** since either volume may have been written after the snapshot. So look at it first, and accept
+it in a later run. This one accepts all that's doubtful, and drops all that's still lost:
+
+    awk '/^[0-9]/ { print $1, $2, $3, ($4 == "lost" ? "drop" : "accept") }' borrowed/losses.txt > rest.txt
+    ./thinmend resolve borrowed/metadata rest.txt -o done   # "Nothing is doubtful or lost."
+    ./thinmend check done/metadata
+
+**What's accepted or dropped is from then on what the pool held,** right or wrong. Keep the earlier
+metadata if you may want to decide again.
+
+A line leaves the other addresses in its range alone, and acts on the pool as it was, so the order
+doesn't matter. Lines for one volume may overlap only if one accepts and the other borrows. A volume
+can only borrow from one that still shares a chunk with it. One bad line refuses the whole file, and
+a pool with a damaged tree, or a chunk that has two owners, has to be repaired first.
 
 ## Which commit was the last
 "The last commit" is the last that finished. A label or the superblock shows which that was, and is
@@ -80,6 +123,16 @@ aside, and only if no label or superblock of it survives, and some older block d
 Step 1 reads the whole file, step 2 only branches, and steps 3 and 4 only leaves. Step 3 needs a
 scratch file in the output folder, of up to about 1.25 times the original's size. Repairing 2.7 GB
 of metadata, with 66 million mappings, took 12 seconds and 56 MB of memory.
+
+## How `resolve` works
+1. **Walk** each tree once, apply the decisions (src/ruling.stet), and write the new tree and the
+   reports. For each borrower, it also reads the lender's nodes over the lost ranges, once.
+2. **Count** references in a scratch file, which also shows which volumes share a chunk
+   (src/census.stet). It's about as large as the old metadata, plus what's borrowed.
+3. **Refuse or save** (src/resolve.stet). So a refusal can take as long as a success.
+
+With 66 million mappings and 100,000 decisions, it took 4 seconds and 24 MB, where that pool's repair
+took 5 seconds and 36 MB. With 504 volumes and 2^32 - 1 chunks, it took 5 seconds and 84 MB.
 
 ## What's proved
 **Reading a block** (src/block.stet)
@@ -124,15 +177,35 @@ of metadata, with 66 million mappings, took 12 seconds and 56 MB of memory.
 - This assumes that both readings of the scratch file give the same claims. Collecting the claims,
   the scratch file itself, and settling and saving every window are only tested.
 
-**Files** (src/repair.stet, src/main.stet)
+**Applying decisions** (src/decisions.stet, src/ruling.stet)
+- Each decision that's kept names addresses and volumes that the pool has, and none borrows from its
+  own volume. The file passes exactly if no line was found bad, and the census says that each lender
+  shares a chunk with its borrower. Reading the text, finding overlaps and naming the first line at
+  fault are only tested.
+- A span that was recovered or empty, or that none of its volume's lines covers, keeps its status and
+  its mapping. Only a line that accepts or drops a span clears its mark.
+- A new mapping is doubtful, is at an address that was lost, and is what was found at that address in
+  the volume that a covering line borrows from.
+- If a line could change a span, then a line that covers it is carried out.
+- Finding the spans in the volume's and the lender's trees is only tested, and so are the causes.
+
+**Counting for `resolve`** (src/census.stet)
+- In each window of chunks, a count is the number of new mappings to its chunk, and no chunk that has
+  two owners gets through. Two volumes are noted as sharing exactly if both mapped one of its chunks
+  in the old metadata.
+- That's for the mappings that are read from the scratch file. Collecting them, the file itself, and
+  counting and saving every window are only tested.
+
+**Files** (src/repair.stet, src/resolve.stet, src/main.stet)
 - A repair makes its output folder, and then saves metadata, only after finding that the folder is
-  new, or that the original isn't in it. That the original's bytes stay the same is only tested.
-- It scans the original at most once, and only succeeds if the file's size and time are unchanged
-  after its last read.
+  new, or that the original isn't in it. So does `resolve`, for both of its inputs. That their bytes
+  stay the same is only tested.
+- A repair scans the original at most once. It and `resolve` only succeed if that file's size and
+  time are unchanged after their last read, and `resolve` only if the decisions pass.
 - Other commands only make files through one function. That it never replaces one is only tested.
 
 ## What's checked at run time
-If either of the first two checks fails, the repair stops, and saves no metadata or reports.
+If either of the first two checks fails, `repair` or `resolve` stops, and saves no file.
 - Each finding starts where the last one ended, and they end where the volume does.
 - The reference counts match the restored mappings. This compares a checksum of each, so errors that
   cancel out would pass.
@@ -159,3 +232,11 @@ If either of the first two checks fails, the repair stops, and saves no metadata
   5.5 times their size (test/large.py).
 - Repairing 12 million mappings takes less than a byte of memory for each, beyond what any process
   starts with, even if all are doubtful (test/memory.py).
+- Random decisions for made-up and repaired pools give what a plain model does, at every address and
+  in either order (src/resolve.tests). The result passes `check`. If it's copied over the damaged pool
+  and repaired, the decisions stand.
+- `resolve` saves whole or not at all, as a repair does, and a refusal leaves no file. It stops if
+  either input is written to while it's being read.
+- With about 100,000 decisions, it resolves those large pools, reading at most 3 times their size
+  (test/large.py). It takes less than a byte of memory for each mapping, plus 200 for each decision
+  (test/memory.py).
