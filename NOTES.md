@@ -16,7 +16,8 @@ superblock.
 4. Every logical range of every volume is reported once, as recovered, empty, doubtful or lost.
 5. No chunk ends up with two owners, unless they share it through a snapshot, and its reference
    count is the number of mappings to it. So none is free while a volume maps it.
-6. New metadata never appears half written, or without its list of losses.
+6. New metadata never appears half written, or without its list of losses. No metadata, old or new,
+   is left beside another run's reports.
 7. A repair uses only nodes whose checksum, key range and generation numbers are valid.
 8. A repair makes a few passes: one over the whole file, one over the branches and two over the
    leaves, and it reads its scratch file twice. A stale leaf is read again for each gap that it
@@ -35,6 +36,9 @@ superblock.
 14. Every line of decisions acts on POOL as it was, so their order doesn't matter. If one is at
     fault, no file is saved.
 15. `resolve` makes a few passes, and never keeps all the mappings or a table of all the chunks.
+16. Without `--replace`, no metadata is replaced.
+17. A run that's refused leaves FOLDER's files as they were, byte for byte.
+18. A run that finishes leaves the same three files that it would in a new folder.
 
 ## Other rules
 - The format is the program's own (src/block.stet). It doesn't read Linux's dm-thin metadata.
@@ -72,10 +76,17 @@ superblock.
 - If the surviving leaves show that two owners held a chunk at the same time, which only a bug can
   cause, neither keeps it, even if one of them has since let it go. Mappings that have the same
   chunk, address and birth are taken for a volume and its snapshots.
-- No command replaces a file of metadata, unless another program puts it there in the instant
+- `generate` and `damage` replace no file, unless another program puts it there in the instant
   between the last look at its name and the rename.
-- A repair refuses an output folder that holds the original. It does replace losses.txt and
-  ranges.txt, if the folder has no metadata yet, but it stops if either is a symbolic link.
+- The old files stay until all three new ones are written in full, so the disk needs room for both.
+  Then the old metadata is removed, the reports are renamed, and the new metadata comes last. A kill,
+  a power cut or a disk error in those last steps may leave no metadata, and reports of either run.
+- `--replace` also replaces a read-only file, and the new files don't inherit the old ones' owner or
+  permissions. Another hard link to an old file keeps the old contents. A pipe or a device with one
+  of the three names is refused.
+- A repair refuses an output folder that holds the original, even with `--replace` (rule 1). Without
+  that option, it does replace losses.txt and ranges.txt if the folder has no metadata yet, but it
+  stops if either is a symbolic link.
 - A read error, or a write to the original by someone else, stops a repair. A write is only noticed
   if it changes the file's size or time. So copy a failing disk, or one that's in use, to a file
   first.
