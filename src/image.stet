@@ -45,8 +45,8 @@ pub type Draft { writer: file_changes.Writer, counts_from: u32 = 0, counts_to: u
 // The last commit that a draft holds, and the root of each volume's tree.
 pub data Head { commit: Commit, roots: List<Pointer> }
 
-// No command replaces metadata, since any such file may be somebody's only copy.
-pub fn refuse_existing(path: Path) {
+// Any file of metadata may be somebody's only copy.
+fn refuse_existing(path: Path) {
   if io.exists(path) { fail io.error(path, :exists) }
 }
 
@@ -65,12 +65,16 @@ pub fn save_new<E>(path: Path, fill: fn(edit file_changes.Writer) fails E | io.E
 
 // Saves the metadata that `fill` writes, as a new file.
 pub fn save<E>(path: Path, fill: fn(edit Draft) -> Head fails E | io.Error) {
-  save_new(path, (edit writer) => {
-    var draft = Draft { writer: writer.take() }
-    head = fill(edit draft)
-    draft.finish(head)
-    writer = take draft.writer
-  })
+  save_new(path, (edit writer) => write(edit writer, fill))
+}
+
+// Writes whole metadata to an empty file: the nodes that `fill` adds, the labels and the
+// superblock.
+pub fn write<E>(edit writer: file_changes.Writer, fill: fn(edit Draft) -> Head fails E | io.Error) {
+  var draft = Draft { writer: writer.take() }
+  head = fill(edit draft)
+  draft.finish(head)
+  writer = take draft.writer
 }
 
 // Adds a block at the end, and returns its number.

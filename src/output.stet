@@ -26,24 +26,6 @@ pub fn commit_after(last: u32, geometry: Geometry, volume_count: u16) -> Commit 
   Commit { geometry, generation, volume_count, clock: u64(volume_count) * u64(generation) }
 }
 
-// Saves the ranges that `fill` reports, each with its volume. An `io.Folder` follows no link.
-pub fn save_reports<E>(
-  path: Path,
-  heading: Str,
-  fill: fn(fn(Int, Range) fails io.Error) fails E | io.Error,
-) {
-  folder = io.Folder.open_to_edit(path)
-  folder.save_with("ranges.txt", add_range => folder.save_with("losses.txt", add_loss => {
-    add_range(heading)
-    add_loss(heading)
-    fill((volume, range) => {
-      line = range.line(volume)
-      add_range(line)
-      if range.is_uncertain() { add_loss(line) }
-    })
-  }))
-}
-
 // Each of a volume's findings goes to both the new tree and the report, so the two can't disagree.
 pub type VolumeWriter { volume: u16, size: u32, builder: Builder, ledger: Ledger = Ledger() }
 

@@ -5,6 +5,7 @@ import file_changes
 import io
 import ./audit { Audit }
 import ./block { Commit, Pointer }
+import ./destination
 import ./finding
 import ./image { Draft, Head, Image }
 import ./output { Obstacle, VolumeWriter }
@@ -29,7 +30,7 @@ pub fn repair(path: Path, folder: Path, hints: Hints) -> Outcome {
     io.exists(folder) returned false or io.is_within(path, folder) returned false
   }
 
-  claim before image.save(_, _) { io.make_folders(folder, _) returned _ }
+  claim before destination.save(_, _, _) { io.make_folders(folder, _) returned _ }
 
   // It scans the file once, and only succeeds if that's unchanged after its last read.
   claim image.Image.each_block.calls.size <= 1
@@ -40,8 +41,7 @@ pub fn repair(path: Path, folder: Path, hints: Hints) -> Outcome {
     files.read,
     io.make_folders,
     io.lock,
-    image.save,
-    output.save_reports,
+    destination.save,
     file_changes.create_unnamed,
     spill.Spill.add,
     image.Draft.append,
@@ -51,7 +51,7 @@ pub fn repair(path: Path, folder: Path, hints: Hints) -> Outcome {
   if io.exists(folder) and io.is_within(path, folder) { fail Obstacle.original_in_output }
   io.make_folders(folder)
   _lock = io.lock("{folder}/")
-  image.refuse_existing("{folder}/metadata")
+  destination.vet(folder)
 
   found = survey.scan(file, hints)
   commit = next_commit(found, hints)
@@ -60,8 +60,7 @@ pub fn repair(path: Path, folder: Path, hints: Hints) -> Outcome {
 
   var volumes = List<Totals>(), used_chunks = 0, references = Audit()
 
-  // The reports are saved inside the metadata's save, so they're in place before it appears.
-  image.save("{folder}/metadata", (edit draft) => {
+  destination.save(folder, ranges.heading(found.is_last_commit), (edit draft, report) => {
     claims = recount.collect(file, found, plans, file_changes.create_unnamed(folder))
     losers = claims.settle((first_chunk, counts) => {
       used_chunks += counts.count(count => count > 0)
@@ -70,18 +69,15 @@ pub fn repair(path: Path, folder: Path, hints: Hints) -> Outcome {
     })
 
     var roots = List<Pointer>()
-    output.save_reports(folder, ranges.heading(found.is_last_commit), report => {
-      for volume, pieces in plans {
-        (root, totals) =
-          rebuild(file, pieces, losers, commit, u16(volume), edit draft, edit references, report)
-        roots.push(root)
-        volumes.push(totals)
-      }
+    for volume, pieces in plans {
+      (root, totals) =
+        rebuild(file, pieces, losers, commit, u16(volume), edit draft, edit references, report)
+      roots.push(root)
+      volumes.push(totals)
+    }
 
-      file.fail_if_changed()
-      if not references.is_balanced() { panic("the reference counts don't match the mappings") }
-    })
-
+    file.fail_if_changed()
+    if not references.is_balanced() { panic("the reference counts don't match the mappings") }
     Head { commit, roots }
   })
 

@@ -7,6 +7,7 @@ import ./audit { Audit }
 import ./block { Commit, Pointer }
 import ./census { Census }
 import ./decisions { Decisions }
+import ./destination
 import ./finding { Finding }
 import ./image { Head }
 import ./inspect
@@ -46,7 +47,7 @@ pub fn resolve(path: Path, decisions_path: Path, folder: Path) -> Resolution {
         and io.is_within(decisions_path, folder) returned false)
   }
 
-  claim before image.save(_, _) { io.make_folders(folder, _) returned _ }
+  claim before destination.save(_, _, _) { io.make_folders(folder, _) returned _ }
 
   // It only succeeds if the lines pass, and the pool is unchanged after its last read.
   claim if succeeds {
@@ -58,8 +59,7 @@ pub fn resolve(path: Path, decisions_path: Path, folder: Path) -> Resolution {
     files.read,
     io.make_folders,
     io.lock,
-    image.save,
-    output.save_reports,
+    destination.save,
     file_changes.create_unnamed,
     spill.Spill.add,
     image.Draft.append,
@@ -73,7 +73,7 @@ pub fn resolve(path: Path, decisions_path: Path, folder: Path) -> Resolution {
 
   io.make_folders(folder)
   _lock = io.lock("{folder}/")
-  image.refuse_existing("{folder}/metadata")
+  destination.vet(folder)
 
   pool = inspect.mount(file)
   commit =
@@ -83,36 +83,33 @@ pub fn resolve(path: Path, decisions_path: Path, folder: Path) -> Resolution {
 
   var changes = Changes {}, volumes = List<Totals>(), used_chunks = 0, references = Audit()
 
-  // Everything happens inside both saves, so a refusal leaves no file.
-  image.save("{folder}/metadata", (edit draft) => {
+  // Everything happens inside the save, so a refusal changes no file.
+  destination.save(folder, ranges.heading(is_last_commit: true), (edit draft, report) => {
     var roots = List<Pointer>()
-    output.save_reports(folder, ranges.heading(is_last_commit: true), report => {
-      var census = Census(pool.commit, file_changes.create_unnamed(folder))
-      for volume in u16(0)..commit.volume_count {
-        var writer = VolumeWriter(commit, volume)
-        ruling.each_finding(pool, volume, decided.list, (found, had) => {
-          writer.add(found, edit draft, edit references, report)
-          census.note(volume, found.span.start, had, found.span.mapping)
-          changes.note(found)
-        })
-
-        (root, totals) = writer.finish(edit draft, report)
-        roots.push(root)
-        volumes.push(totals)
-      }
-
-      kinship = census.finish((first_chunk, counts) => {
-        used_chunks += counts.count(count => count > 0)
-        references.note_counts(first_chunk, counts)
-        draft.append_counts(commit, first_chunk, counts)
+    var census = Census(pool.commit, file_changes.create_unnamed(folder))
+    for volume in u16(0)..commit.volume_count {
+      var writer = VolumeWriter(commit, volume)
+      ruling.each_finding(pool, volume, decided.list, (found, had) => {
+        writer.add(found, edit draft, edit references, report)
+        census.note(volume, found.span.start, had, found.span.mapping)
+        changes.note(found)
       })
 
-      decided.vet((borrower, lender) => kinship.share_a_chunk(borrower, lender))
-      pool.file.fail_if_changed()
-      decisions_file.fail_if_changed()
-      if not references.is_balanced() { panic("the reference counts don't match the mappings") }
+      (root, totals) = writer.finish(edit draft, report)
+      roots.push(root)
+      volumes.push(totals)
+    }
+
+    kinship = census.finish((first_chunk, counts) => {
+      used_chunks += counts.count(count => count > 0)
+      references.note_counts(first_chunk, counts)
+      draft.append_counts(commit, first_chunk, counts)
     })
 
+    decided.vet((borrower, lender) => kinship.share_a_chunk(borrower, lender))
+    pool.file.fail_if_changed()
+    decisions_file.fail_if_changed()
+    if not references.is_balanced() { panic("the reference counts don't match the mappings") }
     Head { commit, roots }
   })
 

@@ -1,0 +1,79 @@
+// Saves metadata, losses.txt and ranges.txt in an output folder, as one result. No name changes
+// until all three files are on the disk, so a refusal or a full disk leaves the folder as it was.
+
+import file_changes { PendingFile, SaveOptions, Writer }
+import io
+import system { Overwrite }
+import ./image { Draft, Head }
+import ./ranges { Range }
+
+const names: List<Text> = ["metadata", "ranges.txt", "losses.txt"]
+
+// Fails if anything in the folder is in the way of a result.
+pub fn vet(path: Path) {
+  folder = io.Folder.open_to_read(path)
+  if folder.exists("metadata") { fail folder.error("metadata", :exists) }
+  for name in names {
+    match folder.stat(name)?.kind {
+      none | some(:file) => {}
+      some(:link) => fail folder.error(name, :link)
+      some(:folder) => fail folder.error(name, :is_folder)
+      else => fail folder.error(name, :not_file)
+    }
+  }
+}
+
+// Saves the metadata that `fill` writes, and the ranges that it reports, each with its volume.
+pub fn save<E>(
+  path: Path,
+  heading: Str,
+  fill: fn(edit Draft, fn(Int, Range) fails io.Error) -> Head fails E | io.Error,
+) {
+  folder = io.Folder.open_to_edit(path)
+  with_pending(folder, "metadata", :nothing, (metadata, edit metadata_writer) => {
+    with_pending(folder, "ranges.txt", :writable, (all_ranges, edit ranges_writer) => {
+      with_pending(folder, "losses.txt", :writable, (losses, edit losses_writer) => {
+        ranges_writer.add(heading)
+        losses_writer.add(heading)
+        image.write(edit metadata_writer, (edit draft) => fill(edit draft, (volume, range) => {
+          line = range.line(volume)
+          ranges_writer.add(line)
+          if range.is_uncertain() { losses_writer.add(line) }
+        }))
+
+        metadata_writer.sync()
+        ranges_writer.sync()
+        losses_writer.sync()
+
+        // A name may have been taken meanwhile. The reports are in place before the metadata
+        // appears.
+        vet(path)
+        losses.commit()
+        all_ranges.commit()
+        metadata.commit()
+      })
+    })
+  })
+}
+
+// Passes on a hidden file and a writer for it. It gets its name if `use` commits it, and is
+// otherwise removed.
+fn with_pending<E>(
+  folder: io.Folder,
+  name: Str,
+  overwrite: Overwrite,
+  use: fn(PendingFile, edit Writer) fails E | io.Error,
+) {
+  options = SaveOptions { mode: 0o666, overwrite }
+  file_changes.with_uncommitted_file_in(folder, name, options, pending => {
+    // A Writer needs a File, which would close the pending file if it were dropped. So the handle
+    // is given back on both paths.
+    file = io.File.of(pending.file.into_owner(), folder.name_of(name))
+    file_changes.write_from(file, 0, (edit writer) => use(pending, edit writer)) catch failure {
+      _ = file.into_handle().into_id()
+      fail failure
+    }
+
+    _ = file.into_handle().into_id()
+  })
+}
