@@ -5,14 +5,18 @@ import file_changes { PendingFile, SaveOptions, Writer }
 import io
 import system { Overwrite }
 import ./image { Draft, Head }
+import ./output { Obstacle }
 import ./ranges { Range }
 
 const names: List<Text> = ["metadata", "ranges.txt", "losses.txt"]
 
 // Fails if anything in the folder is in the way of a result.
-pub fn vet(path: Path) {
+pub fn vet(path: Path, may_replace: Bool) {
   folder = io.Folder.open_to_read(path)
-  if folder.exists("metadata") { fail folder.error("metadata", :exists) }
+  if not may_replace and folder.exists("metadata") {
+    fail Obstacle.has_metadata(folder.error("metadata", :exists))
+  }
+
   for name in names {
     match folder.stat(name)?.kind {
       none | some(:file) => {}
@@ -26,13 +30,18 @@ pub fn vet(path: Path) {
 // Saves the metadata that `fill` writes, and the ranges that it reports, each with its volume.
 pub fn save<E>(
   path: Path,
+  may_replace: Bool,
   heading: Str,
   fill: fn(edit Draft, fn(Int, Range) fails io.Error) -> Head fails E | io.Error,
 ) {
   folder = io.Folder.open_to_edit(path)
-  with_pending(folder, "metadata", :nothing, (metadata, edit metadata_writer) => {
-    with_pending(folder, "ranges.txt", :writable, (all_ranges, edit ranges_writer) => {
-      with_pending(folder, "losses.txt", :writable, (losses, edit losses_writer) => {
+
+  // With :any_file, the new file inherits nothing from the old, as in a new folder.
+  old_metadata: Overwrite = if may_replace { :any_file } else { :nothing }
+  old_report: Overwrite = if may_replace { :any_file } else { :writable }
+  with_pending(folder, "metadata", old_metadata, (metadata, edit metadata_writer) => {
+    with_pending(folder, "ranges.txt", old_report, (all_ranges, edit ranges_writer) => {
+      with_pending(folder, "losses.txt", old_report, (losses, edit losses_writer) => {
         ranges_writer.add(heading)
         losses_writer.add(heading)
         image.write(edit metadata_writer, (edit draft) => fill(edit draft, (volume, range) => {
@@ -45,9 +54,11 @@ pub fn save<E>(
         ranges_writer.sync()
         losses_writer.sync()
 
-        // A name may have been taken meanwhile. The reports are in place before the metadata
-        // appears.
-        vet(path)
+        vet(path, may_replace)  // A name may have been taken meanwhile.
+
+        // Three names can't change at once. The old metadata goes first and the new comes last, so
+        // that no crash leaves either beside the other's reports.
+        if may_replace { folder.remove("metadata") }
         losses.commit()
         all_ranges.commit()
         metadata.commit()

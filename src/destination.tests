@@ -1,3 +1,4 @@
+import file_details
 import system { FakeDisk }
 import ./block { Pointer }
 import ./builder { Builder }
@@ -8,8 +9,8 @@ with Fs, Disk, FileInfo, FileControl = FakeDisk.new()
 type Refused {}
 
 // Saves a pool of one empty volume in "out". `meanwhile` runs when most of it has been written.
-fn save_empty_pool<E>(meanwhile: fn() fails E | io.Error) {
-  save("out", "new", (edit draft, _) => {
+fn save_empty_pool<E>(may_replace: Bool, meanwhile: fn() fails E | io.Error) {
+  save("out", may_replace, "new", (edit draft, _) => {
     commit = commit_at(1)
     roots: List<Pointer> = [Builder(commit, 0).finish(edit draft)]
     meanwhile()
@@ -22,35 +23,65 @@ fn folder_contents() -> List<(Text, List<u8>)> {
   io.list_names("out").map(name => (name, io.read("out/{name}")))
 }
 
-fn lay_out_old(old_names: [Text]) {
+// Leaves as much of an old result in "out" as a save could replace.
+fn lay_out_old(may_replace: Bool) {
   io.make_folders("out")
-  for name in old_names { io.save("out/{name}", "old {name}") }
+  for name in names {
+    if may_replace or name != "metadata" { io.save("out/{name}", "old {name}") }
+  }
 }
 
 test "a refusal at the last moment leaves the folder as it was" {
-  lay_out_old(["losses.txt", "ranges.txt"])
+  may_replace = each(false, true)
+  lay_out_old(may_replace)
   before = folder_contents()
-  expect save_empty_pool(() => fail Refused {}) fails Refused {}
+  expect save_empty_pool(may_replace, () => fail Refused {}) fails Refused {}
   expect folder_contents() == before
 }
 
 test "metadata that arrives meanwhile is kept, and so are its reports" {
-  lay_out_old(["losses.txt", "ranges.txt"])
+  lay_out_old(may_replace: false)
   expect save_empty_pool(
-    () => io.open_to_write("out/metadata").add("old metadata")
-  ) fails io.Error { reason: :exists, .. }
+    false,
+    () => io.open_to_write("out/metadata").add("old metadata"),
+  ) fails Obstacle.has_metadata(io.Error { reason: :exists, .. })
   expect folder_contents() == names.sorted().map(name => (name, copy "old {name}".bytes))
 }
 
 test "a disk that's even a byte too small leaves the folder as it was" {
   io.make_folders("out")
-  save_empty_pool(() => {})
+  save_empty_pool(false, () => {})
   needed = folder_contents().sum(((_, bytes)) => bytes.size)
   io.remove_tree("out")
 
-  lay_out_old(["losses.txt", "ranges.txt"])
+  may_replace = each(false, true)
+  lay_out_old(may_replace)
   before = folder_contents()
   Fs.free_bytes = each(0, 4096, needed - 6, needed - 3, needed - 1)
-  expect save_empty_pool(() => {}) fails io.Error { reason: :full, .. }
+  expect save_empty_pool(may_replace, () => {}) fails io.Error { reason: :full, .. }
   expect folder_contents() == before
+}
+
+test "a link, a folder or a pipe isn't replaced, even if it arrives meanwhile" {
+  name = names[each(0..3)]
+  reason = each(system.FsError.link, :is_folder, :not_file)
+  lay_out_old(may_replace: true)
+  expect save_empty_pool(true, () => {
+    io.remove("out/{name}")
+    match reason {
+      :link => file_details.make_symlink("absent", "out/{name}")
+      :is_folder => io.make_folders("out/{name}")
+      else => file_details.make_pipe("out/{name}", 0o644)
+    }
+  }) fails io.Error(failure) and failure == io.error("out/{name}", reason)
+
+  expect io.list_names("out") == names.sorted()
+  expect names.all(other => other == name or io.read_text("out/{other}") == "old {other}")
+}
+
+test "a read-only file is replaced, and the new one doesn't inherit its mode" {
+  lay_out_old(may_replace: true)
+  for name in names { file_details.chmod("out/{name}", 0o400) }
+  save_empty_pool(true, () => {})
+  expect names.all(name => file_details.metadata("out/{name}", follow: false)?.mode == 0o644)
 }

@@ -36,6 +36,7 @@ type Command =
 
 data Repair {
   out: cli.File,     // the folder to put metadata, losses.txt and ranges.txt in
+  replace: Bool,     // replace those three files if FOLDER has metadata, and keep no backup
   generation: u32?,  // the last commit that the pool finished, if the host's logs show it
   pool_at: u32?,     // if there are blocks of several pools, repair the one that has this block
 }
@@ -43,6 +44,7 @@ data Repair {
 data Resolve {
   decisions: cli.File,  // lines of `volume first last`, and then `accept`, `drop` or `borrow V`
   out: cli.File,        // the folder to put metadata, losses.txt and ranges.txt in
+  replace: Bool,        // replace those three files if FOLDER has metadata, and keep no backup
 }
 
 data Output {
@@ -81,14 +83,14 @@ fn save_damaged(path: Path, out: Path, order: Damage) -> u8 {
   0
 }
 
-fn repair_pool(path: Path, folder: Path, hints: Hints) -> u8 {
-  outcome = repair.repair(path, folder, hints)
+fn repair_pool(path: Path, folder: Path, hints: Hints, may_replace: Bool) -> u8 {
+  outcome = repair.repair(path, folder, hints, may_replace)
   Console.print(summary.text(outcome))
   if summary.is_complete(outcome.volumes) { 0 } else { 1 }
 }
 
-fn resolve_pool(path: Path, decisions_path: Path, folder: Path) -> u8 {
-  resolution = resolve.resolve(path, decisions_path, folder) catch Fault(fault) {
+fn resolve_pool(path: Path, decisions_path: Path, folder: Path, may_replace: Bool) -> u8 {
+  resolution = resolve.resolve(path, decisions_path, folder, may_replace) catch Fault(fault) {
     return io.report(2, "thinmend: the pool has a fault, so repair it first: {fault}")
   }
 
@@ -115,10 +117,10 @@ fn run(command: Command) -> u8 {
     :damage(pool, output, order) => save_damaged(pool.path(), output.out.path(), order)
     :repair(pool, options) => {
       hints = Hints { generation: options.generation, pool_at: options.pool_at }
-      repair_pool(pool.path(), options.out.path(), hints)
+      repair_pool(pool.path(), options.out.path(), hints, options.replace)
     }
     :resolve(pool, options) =>
-      resolve_pool(pool.path(), options.decisions.path(), options.out.path())
+      resolve_pool(pool.path(), options.decisions.path(), options.out.path(), options.replace)
     :check(pool) => check(pool.path())
     :show(pool) => show(pool.path())
   }

@@ -1,8 +1,8 @@
 // These tests run the real main on a simulated machine.
 
 import server/scenarios {
-  CommandResult, check_all_or_nothing, check_concurrent, read_file, read_file_bytes, run_command,
-  write_file,
+  CommandResult, check_all_or_nothing, check_concurrent, main_host, read_file, read_file_bytes,
+  run_command, write_file,
 }
 import sim
 
@@ -18,6 +18,10 @@ fn succeed(arguments: Str) -> Text {
 
 fn refusal(message: Str) -> CommandResult {
   CommandResult { exit_code: 2, stderr: "thinmend: {message}\n" }
+}
+
+fn has_metadata(folder: Str) -> CommandResult {
+  refusal("\"{folder}/metadata\": it already exists, so choose another folder, or add --replace")
 }
 
 test "generate makes the same pool from the same seed" with scenarios {
@@ -290,7 +294,7 @@ test "repair won't write where the original is, or over an earlier repair" with 
 
     expect run_command("repair bad -o bad").exit_code == 2
     _ = succeed("repair bad -o out")
-    expect run_command("repair bad -o out") == refusal(`"out/metadata": it already exists`)
+    expect run_command("repair bad -o out") == has_metadata("out")
     expect read_file_bytes("bad") == original
   })
 }
@@ -481,8 +485,7 @@ test "resolve won't write where an input is, or over earlier metadata" with scen
     expect run_command("resolve first/ranges.txt second/losses.txt -o first") == inside
     expect run_command("resolve first/ranges.txt second/losses.txt -o second") == inside
     _ = succeed("resolve first/ranges.txt second/losses.txt -o out")
-    expect run_command("resolve a second/losses.txt -o out")
-      == refusal(`"out/metadata": it already exists`)
+    expect run_command("resolve a second/losses.txt -o out") == has_metadata("out")
     expect run_command("resolve a absent -o other") == refusal(`"absent": no such file or folder`)
     expect read_file_bytes("first/ranges.txt") == pool
     expect read_file("second/losses.txt") == "0 0 9 drop"
@@ -534,5 +537,122 @@ test "resolve takes turns with another command that has the same folder" with sc
     expect run_command("repair bad -o fixed").exit_code == 1
     write_file("drop", "1 0 9 drop")
     check_concurrent("resolve fixed/metadata drop -o out", other)
+  })
+}
+
+// Each file in a folder, even a hidden one, with its contents.
+fn files_in(folder: Str) -> Map<Text, List<u8>> {
+  main_host().edit_disk((edit disk) => Map.of_pairs(disk.files.filter_map((path, bytes) => {
+    name = try path.strip_prefix("{folder}/")
+    (copy name, copy bytes)
+  })))
+}
+
+test "the crew tries again in the same folder" with scenarios {
+  with_repaired_pool(() => {
+    expect run_command("repair bad -o fresh --replace") == run_command("repair bad -o plain")
+    write_file("first.txt", "0 0 59 drop\n1 0 59 accept\n")
+    first = """
+      Addresses changed: 42 accepted, 50 dropped and 0 borrowed.
+
+      volume  recovered  empty  doubtful  lost
+           0          5     55         0     0
+           1         32     21         0     7
+           2         16      2         0    42
+
+      The new metadata is generation 8, and uses 44 of 120 chunks.
+      Addresses that remain uncertain: 0 doubtful and 49 lost. See losses.txt.
+
+      """
+    expect run_command("resolve fresh/metadata first.txt -o try")
+      == CommandResult { exit_code: 1, stdout: first }
+    expect run_command("repair bad -o try") == has_metadata("try")
+
+    write_file("second.txt", "0 0 59 accept\n2 0 59 borrow 1\n")
+    second = """
+      Addresses changed: 50 accepted, 0 dropped and 35 borrowed.
+
+      volume  recovered  empty  doubtful  lost
+           0         37     23         0     0
+           1          6      5        42     7
+           2         16      2        35     7
+
+      The new metadata is generation 8, and uses 76 of 120 chunks.
+      Addresses that remain uncertain: 77 doubtful and 14 lost. See losses.txt.
+
+      """
+    expect run_command("resolve fresh/metadata second.txt -o try --replace")
+      == CommandResult { exit_code: 1, stdout: second }
+    result = files_in("try")
+    expect result.keys().sorted() == ["losses.txt", "metadata", "ranges.txt"]
+    expect read_file("try/losses.txt") is some(losses)
+      and losses.ends_with("\n2 29 39 doubtful borrowed:1\n2 40 46 lost earlier-repair\n")
+
+    expect run_command("repair bad -o try --generation 2 --replace")
+      == refusal("--generation is too low, since a block has generation 6")
+    expect files_in("try") == result
+    expect succeed("check try/metadata")
+      == "The pool is consistent, with 105 mappings at generation 8.\n"
+  })
+}
+
+test "--replace gives what a new folder would, whichever of the three were there" with scenarios {
+  command = each("repair bad", "resolve a drop")
+  with_damaged_twins("--block 3", () => {
+    write_file("drop", "1 0 9 drop")
+    expected = run_command("{command} -o fresh")
+    var expected_files = files_in("fresh")
+    expected_files["notes.txt"] = copy "the crew's own".bytes
+
+    // The old files are longer than the new, and are another pool's, of a later generation.
+    _ = succeed("generate -o other {small_pool}")
+    old_bytes = read_file_bytes("other") else panic("it was just made")
+    for present in 0..8 {
+      write_file("out{present}/notes.txt", "the crew's own")
+      for bit, name in ["metadata", "losses.txt", "ranges.txt"] {
+        if (present >> bit) % 2 == 1 { write_file("out{present}/{name}", old_bytes) }
+      }
+
+      expect run_command("{command} -o out{present} --replace") == expected
+      expect files_in("out{present}") == expected_files
+    }
+  })
+}
+
+test "a refusal keeps the old result, and no input is ever replaced" with scenarios {
+  with_repaired_pool(() => {
+    write_file("junk", "not a pool")
+    write_file("none.txt", "")
+    write_file("stranger.txt", "0 0 49 accept\n2 0 23 borrow 0\n")
+    expect run_command("repair bad -o try").exit_code == 1
+    write_file("try/decisions", "")
+    before = files_in("try")
+    for (command, reason) in [
+      ("repair absent", "no such file"),
+      ("repair junk", "no block of a pool survives"),
+      ("repair bad --generation 4294967295", "used up its generation numbers"),
+      ("repair try/metadata", "inside --out"),
+      ("resolve bad none.txt", "repair it first"),
+      ("resolve fixed/metadata junk", "line 1"),
+      ("resolve fixed/metadata stranger.txt", "line 2"),
+      ("resolve try/metadata none.txt", "inside --out"),
+      ("resolve fixed/metadata try/decisions", "inside --out"),
+    ] {
+      ran = run_command("{command} -o try --replace")
+      expect ran.exit_code == 2 and ran.stdout == "" and ran.stderr.contains(reason)
+      expect files_in("try") == before
+    }
+  })
+}
+
+test "only repair and resolve have --replace" with scenarios {
+  with_damaged_twins("", () => {
+    for command in ["repair", "resolve"] {
+      expect succeed("{command} --help").contains("--replace")
+    }
+
+    for command in ["generate", "damage a"] {
+      expect run_command("{command} -o new --replace").exit_code == 2
+    }
   })
 }

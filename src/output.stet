@@ -8,13 +8,18 @@ import ./finding { Finding }
 import ./image { Draft }
 import ./ranges { Ledger, Range, Totals }
 
-pub type Obstacle = original_in_output | input_in_output | no_generation_left
+pub type Obstacle =
+  | original_in_output
+  | input_in_output
+  | has_metadata(io.Error)
+  | no_generation_left
 
 pub Obstacle is Shown {
   fn text(self) -> LogLine {
     match self {
       :original_in_output => "the damaged pool is inside --out, so choose another folder"
       :input_in_output => "POOL or DECISIONS is inside --out, so choose another folder"
+      :has_metadata(taken) => "{taken}, so choose another folder, or add --replace"
       :no_generation_left => "the pool has used up its generation numbers"
     }
   }

@@ -24,13 +24,13 @@ pub data Outcome {
 }
 
 // Repairs the pool at `path`, and saves metadata, losses.txt and ranges.txt in `folder`.
-pub fn repair(path: Path, folder: Path, hints: Hints) -> Outcome {
+pub fn repair(path: Path, folder: Path, hints: Hints, may_replace: Bool = false) -> Outcome {
   // It touches no folder that holds the original.
   claim before io.make_folders(_, _) {
     io.exists(folder) returned false or io.is_within(path, folder) returned false
   }
 
-  claim before destination.save(_, _, _) { io.make_folders(folder, _) returned _ }
+  claim before destination.save(_, _, _, _) { io.make_folders(folder, _) returned _ }
 
   // It scans the file once, and only succeeds if that's unchanged after its last read.
   claim image.Image.each_block.calls.size <= 1
@@ -51,7 +51,7 @@ pub fn repair(path: Path, folder: Path, hints: Hints) -> Outcome {
   if io.exists(folder) and io.is_within(path, folder) { fail Obstacle.original_in_output }
   io.make_folders(folder)
   _lock = io.lock("{folder}/")
-  destination.vet(folder)
+  destination.vet(folder, may_replace)
 
   found = survey.scan(file, hints)
   commit = next_commit(found, hints)
@@ -60,7 +60,8 @@ pub fn repair(path: Path, folder: Path, hints: Hints) -> Outcome {
 
   var volumes = List<Totals>(), used_chunks = 0, references = Audit()
 
-  destination.save(folder, ranges.heading(found.is_last_commit), (edit draft, report) => {
+  heading = ranges.heading(found.is_last_commit)
+  destination.save(folder, may_replace, heading, (edit draft, report) => {
     claims = recount.collect(file, found, plans, file_changes.create_unnamed(folder))
     losers = claims.settle((first_chunk, counts) => {
       used_chunks += counts.count(count => count > 0)

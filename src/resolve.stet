@@ -39,7 +39,12 @@ pub data Resolution {
 
 // Applies the decisions to the pool at `path`, and saves metadata, losses.txt and ranges.txt in
 // `folder`.
-pub fn resolve(path: Path, decisions_path: Path, folder: Path) -> Resolution {
+pub fn resolve(
+  path: Path,
+  decisions_path: Path,
+  folder: Path,
+  may_replace: Bool = false,
+) -> Resolution {
   // It touches no folder that holds either input.
   claim before io.make_folders(_, _) {
     io.exists(folder) returned false
@@ -47,7 +52,7 @@ pub fn resolve(path: Path, decisions_path: Path, folder: Path) -> Resolution {
         and io.is_within(decisions_path, folder) returned false)
   }
 
-  claim before destination.save(_, _, _) { io.make_folders(folder, _) returned _ }
+  claim before destination.save(_, _, _, _) { io.make_folders(folder, _) returned _ }
 
   // It only succeeds if the lines pass, and the pool is unchanged after its last read.
   claim if succeeds {
@@ -73,7 +78,7 @@ pub fn resolve(path: Path, decisions_path: Path, folder: Path) -> Resolution {
 
   io.make_folders(folder)
   _lock = io.lock("{folder}/")
-  destination.vet(folder)
+  destination.vet(folder, may_replace)
 
   pool = inspect.mount(file)
   commit =
@@ -84,34 +89,39 @@ pub fn resolve(path: Path, decisions_path: Path, folder: Path) -> Resolution {
   var changes = Changes {}, volumes = List<Totals>(), used_chunks = 0, references = Audit()
 
   // Everything happens inside the save, so a refusal changes no file.
-  destination.save(folder, ranges.heading(is_last_commit: true), (edit draft, report) => {
-    var roots = List<Pointer>()
-    var census = Census(pool.commit, file_changes.create_unnamed(folder))
-    for volume in u16(0)..commit.volume_count {
-      var writer = VolumeWriter(commit, volume)
-      ruling.each_finding(pool, volume, decided.list, (found, had) => {
-        writer.add(found, edit draft, edit references, report)
-        census.note(volume, found.span.start, had, found.span.mapping)
-        changes.note(found)
+  destination.save(
+    folder,
+    may_replace,
+    ranges.heading(is_last_commit: true),
+    (edit draft, report) => {
+      var roots = List<Pointer>()
+      var census = Census(pool.commit, file_changes.create_unnamed(folder))
+      for volume in u16(0)..commit.volume_count {
+        var writer = VolumeWriter(commit, volume)
+        ruling.each_finding(pool, volume, decided.list, (found, had) => {
+          writer.add(found, edit draft, edit references, report)
+          census.note(volume, found.span.start, had, found.span.mapping)
+          changes.note(found)
+        })
+
+        (root, totals) = writer.finish(edit draft, report)
+        roots.push(root)
+        volumes.push(totals)
+      }
+
+      kinship = census.finish((first_chunk, counts) => {
+        used_chunks += counts.count(count => count > 0)
+        references.note_counts(first_chunk, counts)
+        draft.append_counts(commit, first_chunk, counts)
       })
 
-      (root, totals) = writer.finish(edit draft, report)
-      roots.push(root)
-      volumes.push(totals)
-    }
-
-    kinship = census.finish((first_chunk, counts) => {
-      used_chunks += counts.count(count => count > 0)
-      references.note_counts(first_chunk, counts)
-      draft.append_counts(commit, first_chunk, counts)
-    })
-
-    decided.vet((borrower, lender) => kinship.share_a_chunk(borrower, lender))
-    pool.file.fail_if_changed()
-    decisions_file.fail_if_changed()
-    if not references.is_balanced() { panic("the reference counts don't match the mappings") }
-    Head { commit, roots }
-  })
+      decided.vet((borrower, lender) => kinship.share_a_chunk(borrower, lender))
+      pool.file.fail_if_changed()
+      decisions_file.fail_if_changed()
+      if not references.is_balanced() { panic("the reference counts don't match the mappings") }
+      Head { commit, roots }
+    },
+  )
 
   Resolution { commit, changes, volumes, used_chunks }
 }
