@@ -1,8 +1,8 @@
 // These tests run the real main on a simulated machine.
 
 import server/scenarios {
-  CommandResult, check_all_or_nothing, check_concurrent, main_host, read_file, read_file_bytes,
-  run_command, write_file,
+  CommandResult, check_all_or_nothing, check_concurrent, main_host, power_loss, read_file,
+  read_file_bytes, run_command, write_file,
 }
 import sim
 
@@ -655,4 +655,59 @@ test "only repair and resolve have --replace" with scenarios {
       expect run_command("{command} -o new --replace").exit_code == 2
     }
   })
+}
+
+fn result_in(folder: Str) -> List<List<u8>?> {
+  ["metadata", "losses.txt", "ranges.txt"].map(name => read_file_bytes("{folder}/{name}"))
+}
+
+// "out" has a repair that lost a volume. Each command's result differs from it in all three files.
+fn with_old_result(scene: fn()) {
+  with_damaged_twins("--block 3", () => {
+    expect run_command("repair bad -o out").exit_code == 1
+    write_file("drop", "1 0 9 drop")
+    expect run_command("repair bad -o fixed").exit_code == 1
+    scene()
+  })
+}
+
+test "whatever fails during --replace, no metadata is left with another run's reports"
+    with scenarios {
+  set_time_limit(120s)
+  command = each("repair a", "resolve fixed/metadata drop")
+  with_old_result(() => {
+    _ = succeed("{command} -o fresh")
+    ran = simulate(() => run_command("{command} -o out --replace"))
+    if ran.exit_code == 0 { power_loss() }
+    left = result_in("out")
+    expect left == result_in("fresh")
+      or (ran.exit_code != 0 and (left == result_in("fixed") or left[0] is none))
+
+    _ = succeed("{command} -o out --replace")
+    expect result_in("out") == result_in("fresh")
+  })
+}
+
+test "the old result stays until the new one needs no more room" with scenarios {
+  set_time_limit(120s)
+  with_old_result(() => {
+    _ = succeed("repair a -o fresh")
+    operation = each(1..=150)
+    (ran, filled) = sim.pause_at_file_operation(
+      operation,
+      1m,
+      () => run_command("repair a -o out --replace"),
+      _ => main_host().edit_disk((edit disk) => disk.free_bytes = 0),
+    )
+
+    if operation == 150 { expect filled is none }  // So no operation was left out.
+    expect ran.exit_code == 0 or (ran.exit_code == 2 and ran.stderr.contains("full"))
+    expect files_in("out") == files_in(if ran.exit_code == 0 { "fresh" } else { "fixed" })
+  })
+}
+
+test "--replace takes turns with another command that has the same folder" with scenarios {
+  set_time_limit(120s)
+  other = each("resolve fixed/metadata drop -o out --replace", "repair bad -o out")
+  with_old_result(() => check_concurrent("repair a -o out --replace", other))
 }

@@ -59,3 +59,35 @@ echo "nonsense" | expect_exit 2 "$PROGRAM" resolve fixed/metadata /dev/stdin -o 
 grep -q "line 1" err
 expect_exit 2 "$PROGRAM" resolve fixed/metadata /dev/zero -o refused
 [ -z "$(ls -A refused)" ]
+
+# With --replace, a link or a folder is refused, and nothing else in the folder changes.
+for name in metadata losses.txt ranges.txt; do
+  for make in "ln -s ../bad" "ln -s absent" mkdir; do
+    rm -rf try
+    cp -R piped try
+    rm "try/$name"
+    $make "try/$name"
+    ls -lAi try > before
+    expect_exit 2 "$PROGRAM" repair bad -o try --replace
+    expect_exit 2 "$PROGRAM" resolve fixed/metadata decisions -o try --replace
+    ls -lAi try | cmp - before
+  done
+done
+
+# No other way to spell an input or its folder gets it replaced.
+ln -s fixed/metadata latest
+ln -s fixed alias
+for command in "repair latest" "resolve latest decisions" "repair /dev/stdin"; do
+  for folder in fixed alias fixed/ absent/../fixed fixed/absent/..; do
+    expect_exit 2 "$PROGRAM" $command -o "$folder" --replace < fixed/metadata
+    cat fixed/metadata decisions | cmp - inputs
+  done
+done
+
+# A hard link to an input loses its name, and the input stays as it is.
+rm hard/*
+ln fixed/metadata hard/metadata
+ln decisions hard/ranges.txt
+expect_exit 0 "$PROGRAM" resolve fixed/metadata decisions -o hard --replace
+diff -r hard piped
+cat fixed/metadata decisions | cmp - inputs
