@@ -2,6 +2,7 @@
 // until all three files are on the disk, so a refusal or a full disk leaves the folder as it was.
 
 import file_changes { PendingFile, SaveOptions, Writer }
+import file_details
 import io
 import system { Overwrite }
 import ./image { Draft, Head }
@@ -25,6 +26,13 @@ pub fn vet(path: Path, may_replace: Bool) {
       else => fail folder.error(name, :not_file)
     }
   }
+}
+
+// Whether a result would take the only name that `input` has. `io.is_within` misses that if the
+// folder is mounted in two places.
+pub fn would_destroy(path: Path, input: Path) -> Bool {
+  names.any(name => io.is_same_file(input, "{path}/{name}"))
+    and file_details.metadata(input, follow: true)?.links == 1
 }
 
 // Saves the metadata that `fill` writes, and the ranges that it reports, each with its volume.

@@ -85,3 +85,15 @@ test "a read-only file is replaced, and the new one doesn't inherit its mode" {
   save_empty_pool(true, () => {})
   expect names.all(name => file_details.metadata("out/{name}", follow: false)?.mode == 0o644)
 }
+
+test "a result would destroy an input that has no name but one of the three" {
+  name = names[each(0..3)]
+  lay_out_old(may_replace: true)
+  io.save("elsewhere", "old {name}")
+  file_details.make_symlink("out", "alias")
+  expect would_destroy("out", "out/{name}") and would_destroy("alias", "out/{name}")
+  expect not would_destroy("out", "elsewhere")
+
+  file_details.make_hard_link("out/{name}", "hard")
+  expect not would_destroy("out", "hard")
+}

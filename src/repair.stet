@@ -52,6 +52,7 @@ pub fn repair(path: Path, folder: Path, hints: Hints, may_replace: Bool = false)
   io.make_folders(folder)
   _lock = io.lock("{folder}/")
   destination.vet(folder, may_replace)
+  if destination.would_destroy(folder, path) { fail Obstacle.original_in_output }
 
   found = survey.scan(file, hints)
   commit = next_commit(found, hints)

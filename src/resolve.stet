@@ -79,6 +79,9 @@ pub fn resolve(
   io.make_folders(folder)
   _lock = io.lock("{folder}/")
   destination.vet(folder, may_replace)
+  if destination.would_destroy(folder, path) or destination.would_destroy(folder, decisions_path) {
+    fail Obstacle.input_in_output
+  }
 
   pool = inspect.mount(file)
   commit =
