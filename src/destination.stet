@@ -35,6 +35,13 @@ pub fn would_destroy(path: Path, input: Path) -> Bool {
     and file_details.metadata(input, follow: true)?.links == 1
 }
 
+spec fn is_ready() -> Bool {
+  image.write returned _
+    and Writer.sync.calls.size == 3
+    and Writer.sync never failed
+    and vet returned _
+}
+
 // Saves the metadata that `fill` writes, and the ranges that it reports, each with its volume.
 pub fn save<E>(
   path: Path,
@@ -42,6 +49,20 @@ pub fn save<E>(
   heading: Str,
   fill: fn(edit Draft, fn(Int, Range) fails io.Error) -> Head fails E | io.Error,
 ) {
+  // Unless it may replace, it removes nothing, and saves metadata only where the name is free.
+  claim if not may_replace { io.Folder.remove never called }
+  claim before file_changes.with_uncommitted_file_in(_, name, options, _) {
+    may_replace or name != "metadata" or options.overwrite is :nothing
+  }
+
+  // No name changes until the metadata is whole, three syncs have worked and the folder passes.
+  claim before io.Folder.remove(_, name, durable) { is_ready() and name == "metadata" and durable }
+  claim before PendingFile.commit(_) {
+    is_ready() and (not may_replace or io.Folder.remove returned _)
+  }
+
+  claim if succeeds { PendingFile.commit.calls.size == 3 }
+
   folder = io.Folder.open_to_edit(path)
 
   // With :any_file, the new file inherits nothing from the old, as in a new folder.

@@ -30,7 +30,14 @@ pub fn repair(path: Path, folder: Path, hints: Hints, may_replace: Bool = false)
     io.exists(folder) returned false or io.is_within(path, folder) returned false
   }
 
-  claim before destination.save(_, _, _, _) { io.make_folders(folder, _) returned _ }
+  claim before destination.save(_, _, _, _) {
+    io.make_folders(folder, _) returned _ and destination.would_destroy(folder, path) returned false
+  }
+
+  // It only replaces metadata if it's asked to, and changes no name until its input has passed.
+  claim before destination.save(_, replaces, _, _) { replaces == may_replace }
+  claim before io.Folder.remove(_, _, _) { image.Image.fail_if_changed returned _ }
+  claim before file_changes.PendingFile.commit(_) { image.Image.fail_if_changed returned _ }
 
   // It scans the file once, and only succeeds if that's unchanged after its last read.
   claim image.Image.each_block.calls.size <= 1
