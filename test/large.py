@@ -2,6 +2,7 @@
 """Repairs and resolves a large pool, and pools at the format's limits, with the built program."""
 
 import bisect
+import filecmp
 import os
 import random
 import shutil
@@ -126,6 +127,11 @@ def drill(volumes, size, workload, damage, exit_code):
 
     resolve_drill(volumes, size, losses)
     assert certain == certain_runs("drill/done/metadata", losses)
+
+    run("repair drill/bad -o drill/done --replace", exit_code)
+    names = ["losses.txt", "metadata", "ranges.txt"]
+    assert sorted(os.listdir("drill/done")) == names
+    assert filecmp.cmpfiles("drill/out", "drill/done", names, shallow=False)[0] == names
     shutil.rmtree("drill")
 
 
