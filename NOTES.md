@@ -87,10 +87,11 @@ superblock.
 - A repair refuses an output folder that holds the original, even with `--replace` (rule 1). Without
   that option, it does replace losses.txt and ranges.txt if the folder has no metadata yet, but it
   stops if either is a symbolic link.
+- It also refuses if one of the three names is the original's only name, as through a second mount.
 - A read error, or a write to the original by someone else, stops a repair. A write is only noticed
   if it changes the file's size or time. So copy a failing disk, or one that's in use, to a file
   first.
-- `resolve` has those last two rules too, for both POOL and DECISIONS. Neither may be a character
+- `resolve` has those last three rules too, for both POOL and DECISIONS. Neither may be a character
   device such as /dev/null, but DECISIONS may be a pipe.
 - `resolve` reports a fault in POOL before one in DECISIONS, so it reads all of POOL before it
   refuses a line. Like a repair, it may leave an empty folder when it refuses.

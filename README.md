@@ -93,6 +93,20 @@ doesn't matter. Lines for one volume may overlap only if one accepts and the oth
 can only borrow from one that still shares a chunk with it. One bad line refuses the whole file, and
 a pool with a damaged tree, or a chunk that has two owners, has to be repaired first.
 
+## Trying again in the same folder
+`repair` and `resolve` refuse a folder that has `metadata`, unless you add `--replace`:
+
+    ./thinmend repair bad -o fixed --generation 30 --replace
+
+The three files, the summary and the exit code are those of a run into a new folder. **No backup is
+kept.** The folder's other files stay, and a link or a folder with one of the three names is refused.
+So is an input that's inside the folder: to go on from `borrowed/metadata`, save somewhere else.
+
+A refusal leaves the old files as they were. So does running out of room for the new ones, which are
+written beside them. If a kill, a power cut or a disk error comes just as they change places, the
+folder may have no `metadata`. Then ignore its reports, and run the command again, which also clears
+the hidden files that a killed run left. If there is `metadata`, both reports are from the same run.
+
 ## Which commit was the last
 "The last commit" is the last that finished. A label or the superblock shows which that was, and is
 believed. If none of the newest generation survives, no range is certain, and a later snapshot may
@@ -196,12 +210,18 @@ took 5 seconds and 36 MB. With 504 volumes and 2^32 - 1 chunks, it took 5 second
 - That's for the mappings that are read from the scratch file. Collecting them, the file itself, and
   counting and saving every window are only tested.
 
-**Files** (src/repair.stet, src/resolve.stet, src/main.stet)
+**Files** (src/repair.stet, src/resolve.stet, src/destination.stet, src/main.stet)
 - A repair makes its output folder, and then saves metadata, only after finding that the folder is
   new, or that the original isn't in it. So does `resolve`, for both of its inputs. That their bytes
   stay the same is only tested.
 - A repair scans the original at most once. It and `resolve` only succeed if that file's size and
   time are unchanged after their last read, and `resolve` only if the decisions pass.
+- Unless they're told to replace, they remove no file, and ask the system to save `metadata` only if
+  that name is free. That just `--replace` tells them to is only tested.
+- They remove or replace none of the three files until the new metadata is written, the pool is found
+  unchanged and any decisions have passed. With `--replace`, the old metadata is removed before any
+  new file takes its name. That each new file is on the disk by then, and that the new metadata comes
+  last, is only tested.
 - Other commands only make files through one function. That it never replaces one is only tested.
 
 ## What's checked at run time
@@ -240,3 +260,7 @@ If either of the first two checks fails, `repair` or `resolve` stops, and saves 
 - With about 100,000 decisions, it resolves those large pools, reading at most 3 times their size
   (test/large.py). It takes less than a byte of memory for each mapping, plus 200 for each decision
   (test/memory.py).
+- `--replace` gives the files, the summary and the exit code that a new folder would, whichever of the
+  three files were there. A refusal, or a disk that fills while they're written, leaves every file as
+  it was. A kill, a power cut or a failing disk leaves the old three, the new three or no metadata.
+  Runs that have the same folder take turns.
