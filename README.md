@@ -149,6 +149,9 @@ With 66 million mappings and 100,000 decisions, it took 4 seconds and 24 MB, whe
 took 5 seconds and 36 MB. With 504 volumes and 2^32 - 1 chunks, it took 5 seconds and 84 MB.
 
 ## What's proved
+Each proof is about one step. That the steps get the right options, and each other's answers, is only
+tested.
+
 **Reading a block** (src/block.stet)
 - No bytes can crash the decoder. It accepts no block that has a wrong checksum, is in the wrong
   place, or has a key range or a generation number that can't be. That it accepts every good block
@@ -162,30 +165,32 @@ took 5 seconds and 36 MB. With 504 volumes and 2^32 - 1 chunks, it took 5 second
   doubted is only tested.
 
 **Knowing what's current** (src/survey.stet, src/plan.stet)
-- Whichever blocks are gone, a leaf that's called current was in use at the pool's last commit. That
-  covers the labels, the clock, the tally and the chain of pointers. If `--generation` names that
-  commit, it holds whatever nodes the next one wrote before it was cut short.
-- This assumes that `--generation` isn't too low, and that the blocks which do survive keep the
-  rules in src/truth.stet: tallies and clocks were written correctly, a leaf is only replaced by
-  newer ones, and no label or superblock is stale. It says nothing of forged blocks, or of an
-  unfinished commit that isn't set aside. That simulated pools keep those rules is only tested, and
-  so is that no current leaf is doubted needlessly.
+- Whichever blocks are gone, a leaf that a repair is sure of (a "current" one) was in use at the
+  pool's last commit. If `--generation` names that commit, this holds even if the next was cut short.
+  That no leaf is doubted needlessly is only tested.
+- This assumes that `--generation` isn't too low, and that the surviving blocks keep the rules in
+  src/truth.stet: they were written correctly, a leaf is only replaced by newer ones, and no label or
+  superblock is out of date. That simulated pools keep those rules is only tested.
+- So it doesn't cover forged blocks, an unfinished commit that isn't set aside, or a file that has
+  had new metadata copied over it and still has old labels. **Nor does it cover a file that has had
+  two tries copied over it.** A repair of that can call dropped data recovered (REVIEWS.md).
 - Whatever the blocks hold, no leaf is chosen that's newer than `--generation`. A scan is refused
   unless the newer blocks that it found are all of the next generation, and none is a label or the
   superblock. That it accepts every number that it should is only tested, and so is that the leaves
   which are set aside count in rival claims.
 
 **Judging addresses** (src/finding.stet, src/ranges.stet)
-- Each span that's judged is one that the chosen leaf has, or a gap that it has, at those addresses.
+- Each span (a run of addresses) that's judged is one that the chosen leaf has there, or one of its
+  gaps.
 - Judging a span never changes its mapping, except to drop one that lost its chunk. It comes out
   recovered or empty exactly if its leaf is current, it was so there, and it kept its chunk.
 - Joining findings into a report's ranges changes no address's status. Writing the new trees and the
   reports' text is only tested.
 
 **Settling rival claims** (src/window.stet, src/recount.stet)
-- In each window of chunks, and in whatever order the claims come, a mapping keeps its chunk exactly
-  if each other claim shares it, or was last seen before the mapping was made. So no chunk gets two
-  owners. Working out when a claim was last seen is only tested.
+- Chunks are settled a batch, or "window", at a time. In whatever order the claims come, a mapping
+  keeps its chunk exactly if each other claim shares it, or was last seen before the mapping was made.
+  So no chunk gets two owners. Working out when a claim was last seen is only tested.
 - The window's counts are the numbers of mappings that keep each chunk, and the others are exactly
   those that are marked as losers. No two mappings share a mark.
 - This assumes that both readings of the scratch file give the same claims. Collecting the claims,
@@ -193,14 +198,15 @@ took 5 seconds and 36 MB. With 504 volumes and 2^32 - 1 chunks, it took 5 second
 
 **Applying decisions** (src/decisions.stet, src/ruling.stet)
 - Each decision that's kept names addresses and volumes that the pool has, and none borrows from its
-  own volume. The file passes exactly if no line was found bad, and the census says that each lender
-  shares a chunk with its borrower. Reading the text, finding overlaps and naming the first line at
-  fault are only tested.
+  own volume. The file passes exactly if no line was found bad, and each lender was found to share a
+  chunk with its borrower. Reading the text, finding overlaps and naming the first line at fault are
+  only tested.
 - A span that was recovered or empty, or that none of its volume's lines covers, keeps its status and
   its mapping. Only a line that accepts or drops a span clears its mark.
 - A new mapping is doubtful, is at an address that was lost, and is what was found at that address in
   the volume that a covering line borrows from.
-- If a line could change a span, then a line that covers it is carried out.
+- If a line's action applies to a span, then a line that covers the span is carried out.
+  Which statuses each action applies to, such as `drop` to both doubtful and lost, is only tested.
 - Finding the spans in the volume's and the lender's trees is only tested, and so are the causes.
 
 **Counting for `resolve`** (src/census.stet)
@@ -214,12 +220,13 @@ took 5 seconds and 36 MB. With 504 volumes and 2^32 - 1 chunks, it took 5 second
 - A repair makes its output folder, and then saves metadata, only after finding that the folder is
   new, or that the original isn't in it. So does `resolve`, for both of its inputs. That their bytes
   stay the same is only tested.
-- A repair scans the original at most once. It and `resolve` only succeed if that file's size and
-  time are unchanged after their last read, and `resolve` only if the decisions pass.
-- Unless they're told to replace, they remove no file, and ask the system to save `metadata` only if
-  that name is free. That just `--replace` tells them to is only tested.
-- They remove or replace none of the three files until the new metadata is written, the pool is found
-  unchanged and any decisions have passed. With `--replace`, the old metadata is removed before any
+- A repair scans the original at most once. After their last read of the pool, both commands check
+  that nobody has changed it, and only succeed if it passes. That this check notices a new size or
+  time is only tested. `resolve` also only succeeds if the decisions pass.
+- Without `--replace`, they remove no metadata, and ask the system to save `metadata` only if that
+  name is free. They do replace any reports in a folder that has no metadata.
+- They remove or replace none of the three files until the new metadata is written, and the pool and
+  any decisions have passed those checks. With `--replace`, the old metadata is removed before any
   new file takes its name. That each new file is on the disk by then, and that the new metadata comes
   last, is only tested.
 - Other commands only make files through one function. That it never replaces one is only tested.
