@@ -63,3 +63,67 @@ losses.txt is beside the old ranges.txt.
   had an old commit taken for the last.
 - **Two runs of `generate` can replace each other's file.** Started together with one `--out`, both
   reported success in 26 of 30 tries. Started 2 ms apart, they never did.
+
+## 2027-01-07, second review, at 7682bbf
+The code is the same, so bugs 1 and 2 are still open. With the built program, these showed nothing
+wrong:
+- 4,000 pools from a separate simulator, which go on taking writes and snapshots after a result is
+  copied over them. That made 9,937 repairs and 5,976 runs of `resolve`, and 2,593 of the repairs set
+  an unfinished commit aside. Some had generations near 2^31 or 2^32. At every address, what was
+  called certain was true, an undamaged pool came back whole, and the decisions were carried out.
+- A pool that's renamed over, removed, cut short or written to during a repair, and an output folder
+  that's moved or removed. Empty, short, doubled and shifted pools, and the program's own output as
+  DECISIONS.
+- Trees 41 levels deep, 100,000 generations, and 2^32 - 1 chunks with a mapping in every window (4 s
+  to repair, 7 s to resolve). The scratch file was at most 1.13 times the pool's size.
+
+### Bug 3: decisions from `<(…)` are refused once the folder exists
+In bash, after README.md's drill:
+
+    thinmend resolve fixed/metadata <(echo 0 0 199999 accept) -o try             # works
+    thinmend resolve fixed/metadata <(echo 0 0 199999 accept) -o try --replace
+
+**Right:** the second does what the first did. NOTES.md says that DECISIONS may be a pipe, and the
+ticket says that `--replace` gives the files, the summary and the exit code of a run into a new folder.
+
+**Seen:** `thinmend: "/dev/fd/63": access is denied`, and exit code 2. The old files stay. An empty
+folder is refused too, even without `--replace`. So if a first try has a bad line, the corrected one
+is refused, because of the empty folder that the first left. A pipe that's named /dev/fd/0 fails in
+the same way, but /dev/stdin and a named pipe work.
+
+### Bug 4 (small): a folder whose path ends in `/.` is refused
+
+    thinmend repair bad -o fixed/. --replace
+
+**Right:** the same as `-o fixed`. `-o .`, `-o ..` and `-o fixed/./` all work.
+
+**Seen:** exit code 2, and `"(an invalid path, such as one with a name that's empty, . or .., or
+contains a slash)": the path or the operation is invalid`, which doesn't say which argument is meant.
+It's the same for `resolve`, and for a folder that's new or empty.
+
+### Bug 5 (small): `generate` takes minutes to make an empty pool at the limits
+
+    thinmend generate -o wide --size 4294967295 --volumes 504 --snapshots 0 --fill 0 --generations 1
+
+**Right:** seconds at most, as the pool has no mappings and the file is 2 MB.
+
+**Seen:** 6 minutes and 29 seconds. With 40 volumes and the default generations, it took 31 seconds.
+
+### Named gaps that could hurt, for the owner to decide
+- **A pool that restarts after a power cut, and reuses the unfinished commit's number, is repaired
+  wrongly.** README.md says only that the proof doesn't cover an unfinished commit that isn't set
+  aside, and `--generation` can't set this one aside. `generate` makes no such pool, so I wrote the
+  blocks by hand, for one volume of two addresses. The cut commit 2 left a leaf that maps address 0 to
+  chunk 0. The finished commit 2 has a leaf in another block, which maps only address 1, to chunk 0.
+  - That pool passes `check`, but a repair drops its one mapping, and calls address 0 `rival-claim`.
+  - After `damage --roots --keep-superblock`, a repair maps address 0 to address 1's data and calls it
+    recovered, calls address 1 empty, and exits with 0.
+  - Of 1,000 random pools with such a restart, 102 had an address that was wrongly certain.
+- **A `--generation` that's too high is taken over a valid label.** With the drill's files,
+  `repair bad -o fixed --generation 300 --replace`, a slip for 30, replaces the good result with one
+  that doubts 790,551 addresses. The summary says that no block of 300 survives, but not that the
+  labels say 30. A surviving superblock makes no difference. The ticket speaks of refusing "a wrong
+  `--generation`", but only one that's too low is refused.
+- **Moving `metadata` away leaves its reports unprotected.** After `mv fixed/metadata installed`, a
+  repair of another pool into `fixed`, without `--replace`, silently replaced the installed pool's 51
+  losses with an empty list.
