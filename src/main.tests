@@ -711,3 +711,28 @@ test "--replace takes turns with another command that has the same folder" with 
   other = each("resolve fixed/metadata drop -o out --replace", "repair bad -o out")
   with_old_result(() => check_concurrent("repair a -o out --replace", other))
 }
+
+fn contents_of(path: Str) -> List<u8> { read_file_bytes(path) else panic("no {path}") }
+
+// Does what `dd conv=notrunc` does.
+fn copy_over(source: Str, target: Str) {
+  (top, under) = (contents_of(source), contents_of(target))
+  write_file(target, concat([top, under[min(top.size, under.size)..]]))
+}
+
+test "a second try that's copied over the first leaves no doubt, and nothing that it dropped"
+    with scenarios {
+  with_tool(() => {
+    _ = succeed("generate -o pool --seed 2 --size 4000 --chunks 10000 --generations 8")
+    _ = succeed("damage pool -o bad --roots --percent 20 --seed 2")
+    expect run_command("repair bad -o fixed").exit_code == 1
+    for action in ["accept", "drop"] {
+      write_file("d.txt", List.filled_by(4, volume => "{volume} 0 3999 {action}\n").join(""))
+      expect run_command("resolve fixed/metadata d.txt -o try --replace").stderr == ""
+      copy_over("try/metadata", "bad")
+    }
+
+    expect succeed("repair bad -o again").contains(": 0 damaged.")
+    expect succeed("show again/metadata") == succeed("show try/metadata")
+  })
+}

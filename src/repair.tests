@@ -10,6 +10,7 @@ import ./damage { Damage }
 import ./fixtures { label, lay_out, leaf, mapped }
 import ./model { Verdict, Wreck }
 import ./readback { inherited, verdicts }
+import ./resolve
 import ./simulation { Workload }
 import ./summary
 
@@ -445,6 +446,34 @@ test "new metadata outranks every old block, even of a commit that was cut short
   Fs.files["pool"][..metadata.size].copy_from(metadata)
   _ = repair("pool", "again", Hints {})
   expect verdicts("again") == inherited(first)
+}
+
+// Does what `dd conv=notrunc` does.
+fn copy_over_pool(metadata: [u8]) { io.open_to_write("pool").write_at(0, metadata) }
+
+test "a resolved pool that's copied over an unfinished commit has none of its mappings" {
+  drill = Drill {
+    seed: 1,
+    generations: 7,
+    fanout: 5,
+    loss: :nothing,
+    spares_roots: true,
+    spares_superblock: true,
+    accident: :nothing,
+    advice: :nothing,
+  }
+
+  _ = simulate_pool(drill, cut: :late)
+  var survivors = Map<u32, Block>()
+  expect not begin_next_commit(drill, :small, :late, edit survivors).is_empty()
+  io.save("decisions", "")
+  expect resolve.resolve("pool", "decisions", "out").commit.generation == 8
+  copy_over_pool(io.read("out/metadata"))
+
+  // Each volume's root is its only node.
+  for root in roots_of(image.open("pool")) { destroy(root.block) }
+  _ = repair("pool", "again", Hints {})
+  expect verdicts("again").all(volume => volume.all(verdict => verdict.cause == "no-node"))
 }
 
 // A block with a good checksum may still be nonsense, if a bug wrote it.
