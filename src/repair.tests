@@ -8,6 +8,7 @@ import system { FakeDisk }
 import ./block { Block, Geometry, Mapping, Place, Span, Status, block_size }
 import ./damage { Damage }
 import ./fixtures { label, lay_out, leaf, mapped }
+import ./inspect { Fault }
 import ./model { Verdict, Wreck }
 import ./readback { inherited, verdicts }
 import ./resolve
@@ -474,6 +475,97 @@ test "a resolved pool that's copied over an unfinished commit has none of its ma
   for root in roots_of(image.open("pool")) { destroy(root.block) }
   _ = repair("pool", "again", Hints {})
   expect verdicts("again").all(volume => volume.all(verdict => verdict.cause == "no-node"))
+}
+
+// Copies the result in `folder` over the pool. A repair has to give it back, and after any damage
+// can only be certain of what it held.
+fn expect_to_take_over(folder: Path, held: [List<Verdict>], edit rng: random.Rng) {
+  copy_over_pool(io.read("{folder}/metadata"))
+  _ = repair("pool", "again", Hints {}, may_replace: true)
+  expect verdicts("again") == inherited(held)
+
+  // The worst damage is to the result's trees and their labels, and spares what lies beyond.
+  var bytes = io.read("pool")
+  end = roots_of(image.open("pool")).map(root => root.block).max() else panic("it has a volume")
+  share = [0.3, 1.0][rng.below(2)]
+  for number in 0..=Int(end) {
+    if rng.chance(share) { bytes[number * block_size] ^= 1 }
+  }
+
+  io.save("worse", bytes)
+  outcome = repair("worse", "last", Hints {}, may_replace: true) catch survey.Refusal.no_pool {
+    return
+  }
+
+  for volume, found in verdicts("last", outcome.survey.is_last_commit) {
+    for address, verdict in found {
+      if verdict.status is :recovered | :empty {
+        expect verdict == Verdict { ..held[volume][address], cause: "-" }
+      }
+    }
+  }
+}
+
+// What the crew copies over a pool: its repair, that with everything accepted or dropped, or what
+// `resolve` makes of the pool itself.
+type Attempt = repaired | accept | drop | unrepaired
+
+fn run_attempts(drill: Drill, scale: Scale, cut: Cut?, attempts: [Attempt]) {
+  var rng = random.new(drill.seed)
+  first = run_drill(Drill { ..drill, advice: :last_commit }, scale, cut)
+  if first.is_empty() { return }
+  for attempt in attempts {
+    if attempt is :repaired {
+      expect_to_take_over("out", first, edit rng)
+      continue
+    }
+
+    action = if attempt is :drop { "drop" } else { "accept" }
+    lines = List.filled_by(first.size, volume => "{volume} 0 {scale.volume_size - 1} {action}\n")
+    io.save("decisions", lines.join(""))
+    source: Path = if attempt is :unrepaired { "pool" } else { "out/metadata" }
+    _ = resolve.resolve(source, "decisions", "try", may_replace: true) catch Fault(_) {
+      expect attempt is :unrepaired
+      continue
+    }
+
+    expect_to_take_over("try", verdicts("try"), edit rng)
+  }
+}
+
+test "whatever a pool held, each result that's copied over it is all that a repair believes" (
+  drill: Drill,
+  is_harmed: Bool,
+  cut: Cut?,
+  attempts: [Attempt; 2],
+) {
+  set_time_limit(120s)
+  unharmed = Drill {
+    ..drill,
+    loss: :nothing,
+    spares_roots: true,
+    spares_superblock: true,
+    accident: :nothing,
+  }
+
+  run_attempts(if is_harmed { drill } else { unharmed }, :small, cut, attempts)
+}
+
+// Only in a wide pool do two tries differ in their number of nodes.
+test "whatever an earlier try held, the last one is all that a repair believes" {
+  set_time_limit(120s)
+  drill = Drill {
+    seed: each(0..4),
+    generations: 8,
+    fanout: 12,
+    loss: :heavy,
+    spares_roots: false,
+    spares_superblock: false,
+    accident: :nothing,
+    advice: :last_commit,
+  }
+
+  run_attempts(drill, :wide, none, [:accept, :drop, :repaired])
 }
 
 // A block with a good checksum may still be nonsense, if a bug wrote it.
