@@ -39,6 +39,9 @@ superblock.
 16. Without `--replace`, no metadata is replaced.
 17. A run that's refused leaves FOLDER's files as they were, byte for byte.
 18. A run that finishes leaves the same three files that it would in a new folder.
+19. Once a result is copied whole over the pool that it came from, nothing that the file held before
+    makes a repair wrongly certain. With no further damage, every address keeps its status and
+    mapping. README.md gives the limit, for a file that an earlier try lengthened.
 
 ## Other rules
 - The format is the program's own (src/block.stet). It doesn't read Linux's dm-thin metadata.
@@ -64,7 +67,9 @@ superblock.
   supply no mapping, gap or snapshot, and neither confirm nor supersede a leaf. Their leaves still
   count when rival claims are settled, as stale leaves do. The new metadata is generation G+2.
 - If the last commit is known, the pool has just that commit's volumes. So a snapshot that was set
-  aside doesn't come back when the new metadata is copied over the old, and that's repaired again.
+  aside doesn't come back, even if some of its nodes are still there at a later repair.
+- New metadata is padded to POOL's length, rounded up to a whole block. The padding is valid blocks of
+  the new generation, with labels in their usual places, so a repair doesn't count it as damaged.
 - If the last commits left no trace, a snapshot that they took is missing from the new metadata and
   from both reports. So whenever the summary says that no range is certain, both reports have the
   second line `# no range is certain, and a later snapshot may be missing`. The new metadata doesn't

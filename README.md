@@ -107,6 +107,19 @@ written beside them. If a kill, a power cut or a disk error comes just as they c
 folder may have no `metadata`. Then ignore its reports, and run the command again, which also clears
 the hidden files that a killed run left. If there is `metadata`, both reports are from the same run.
 
+## Copying a result over the pool
+
+    dd if=done/metadata of=bad conv=notrunc
+
+New metadata is padded to the length of the pool that it came from, so this leaves no old block for a
+later repair to believe, not even another pool's. **Copy all of it.**
+
+There's one limit. A result is longer than its pool if its trees need the room, and copying it then
+lengthens the file. A later try may be shorter, and leave some of that one's nodes, **so that a repair
+could call dropped data recovered.** So if the file is longer than the metadata that you copy, cut it
+to that length, or zero the rest. The same goes for a result that has no padding because an earlier
+version made it, and for what's resolved from that.
+
 ## Which commit was the last
 "The last commit" is the last that finished. A label or the superblock shows which that was, and is
 believed. If none of the newest generation survives, no range is certain, and a later snapshot may
@@ -172,8 +185,7 @@ tested.
   src/truth.stet: they were written correctly, a leaf is only replaced by newer ones, and no label or
   superblock is out of date. That simulated pools keep those rules is only tested.
 - So it doesn't cover forged blocks, an unfinished commit that isn't set aside, or a file that has
-  had new metadata copied over it and still has old labels. **Nor does it cover a file that has had
-  two tries copied over it.** A repair of that can call dropped data recovered (REVIEWS.md).
+  had shorter metadata copied over it.
 - Whatever the blocks hold, no leaf is chosen that's newer than `--generation`. A scan is refused
   unless the newer blocks that it found are all of the next generation, and none is a label or the
   superblock. That it accepts every number that it should is only tested, and so is that the leaves
@@ -229,6 +241,8 @@ tested.
   any decisions have passed those checks. With `--replace`, the old metadata is removed before any
   new file takes its name. That each new file is on the disk by then, and that the new metadata comes
   last, is only tested.
+- They save nothing until the new metadata has been padded to the length that was found for the pool.
+  Finding that length, and what the padding holds, are only tested.
 - Other commands only make files through one function. That it never replaces one is only tested.
 
 ## What's checked at run time
@@ -262,6 +276,8 @@ If either of the first two checks fails, `repair` or `resolve` stops, and saves 
 - Random decisions for made-up and repaired pools give what a plain model does, at every address and
   in either order (src/resolve.tests). The result passes `check`. If it's copied over the damaged pool
   and repaired, the decisions stand.
+- Results of both commands are copied over pools that are damaged, have an unfinished commit or hold an
+  earlier try. A repair gives the result back, and after more damage is only certain of what it held.
 - `resolve` saves whole or not at all, as a repair does, and a refusal leaves no file. It stops if
   either input is written to while it's being read.
 - With about 100,000 decisions, it resolves those large pools, reading at most 3 times their size

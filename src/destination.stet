@@ -5,7 +5,7 @@ import file_changes { PendingFile, SaveOptions, Writer }
 import file_details
 import io
 import system { Overwrite }
-import ./image { Draft, Head }
+import ./image { Draft, Head, Image }
 import ./output { Obstacle }
 import ./ranges { Range }
 
@@ -42,10 +42,12 @@ spec fn is_ready() -> Bool {
     and vet returned _
 }
 
-// Saves the metadata that `fill` writes, and the ranges that it reports, each with its volume.
+// Saves the metadata that `fill` writes, and the ranges that it reports, each with its volume. The
+// metadata is as long as the pool that it comes from, so that copying it there leaves no old block.
 pub fn save<E>(
   path: Path,
   may_replace: Bool,
+  pool: Image,
   heading: Str,
   fill: fn(edit Draft, fn(Int, Range) fails io.Error) -> Head fails E | io.Error,
 ) {
@@ -63,6 +65,12 @@ pub fn save<E>(
 
   claim if succeeds { PendingFile.commit.calls.size == 3 }
 
+  // Nothing is saved until the metadata has been padded to the pool's length.
+  claim before PendingFile.commit(_) {
+    last Image.length(_) returned blocks and Draft.pad(_, _, blocks) returned _
+  }
+
+  length = pool.length()
   folder = io.Folder.open_to_edit(path)
 
   // With :any_file, the new file inherits nothing from the old, as in a new folder.
@@ -73,11 +81,16 @@ pub fn save<E>(
       with_pending(folder, "losses.txt", old_report, (losses, edit losses_writer) => {
         ranges_writer.add(heading)
         losses_writer.add(heading)
-        image.write(edit metadata_writer, (edit draft) => fill(edit draft, (volume, range) => {
-          line = range.line(volume)
-          ranges_writer.add(line)
-          if range.is_uncertain() { losses_writer.add(line) }
-        }))
+        image.write(edit metadata_writer, (edit draft) => {
+          head = fill(edit draft, (volume, range) => {
+            line = range.line(volume)
+            ranges_writer.add(line)
+            if range.is_uncertain() { losses_writer.add(line) }
+          })
+
+          draft.pad(head.commit, length)
+          head
+        })
 
         metadata_writer.sync()
         ranges_writer.sync()

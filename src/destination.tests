@@ -4,13 +4,19 @@ import ./block { Pointer }
 import ./builder { Builder }
 import ./fixtures { commit_at }
 
-with Fs, Disk, FileInfo, FileControl = FakeDisk.new()
+fn disk_with_pool() -> FakeDisk {
+  var disk = FakeDisk.new()
+  disk.files["pool"] = []
+  disk
+}
+
+with Fs, Disk, FileInfo, FileControl = disk_with_pool()
 
 type Refused {}
 
 // Saves a pool of one empty volume in "out". `meanwhile` runs when most of it has been written.
 fn save_empty_pool<E>(may_replace: Bool, meanwhile: fn() fails E | io.Error) {
-  save("out", may_replace, "new", (edit draft, _) => {
+  save("out", may_replace, image.open("pool"), "new", (edit draft, _) => {
     commit = commit_at(1)
     roots: List<Pointer> = [Builder(commit, 0).finish(edit draft)]
     meanwhile()

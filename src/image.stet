@@ -18,6 +18,14 @@ pub fn Image.fail_if_changed(self) { @source.fail_if_changed() }
 
 pub fn Image.error(self, reason: system.FsError) -> io.Error { @source.file.error(reason) }
 
+// The number of blocks, including a short last one. A disk's size may be given as 0, so this reads
+// on until it finds the end.
+pub fn Image.length(self) -> Int {
+  var blocks = @source.file.size().ceil_div(block_size), byte = [u8(0)]
+  while @source.file.read_at(blocks * block_size, edit byte) > 0 { blocks += 1 }
+  blocks
+}
+
 // Returns none if the block is damaged, or is past the end of the file.
 pub fn Image.read(self, number: u32) -> Block? {
   var bytes = [u8(0); block_size]
@@ -99,6 +107,14 @@ pub fn Draft.append_counts(edit self, commit: Commit, first_chunk: u32, counts: 
     if @counts_from == 0 { @counts_from = number }
     @counts_to = @end()
   }
+}
+
+// Makes the draft at least this many blocks long. Zeros would pass for damage, so the padding is
+// blocks that count no chunk.
+pub fn Draft.pad(edit self, commit: Commit, length: Int) {
+  claim if succeeds { @writer.position() >= length * block_size }
+
+  while @end() < length { @writer.add(block.encode(@end(), commit, :counts(0, []))) }
 }
 
 fn Draft.end(self) -> u32 {

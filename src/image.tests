@@ -61,6 +61,29 @@ test "the stub of a last block is passed on" {
   expect sizes == [block_size, 10]
 }
 
+test "a file's length includes a stub, even if its size is given as 0" {
+  (size, blocks) = each((0, 0), (1, 1), (3 * block_size, 3), (3 * block_size + 1, 4))
+  Fs.files["pool"] = List.filled(size, u8(0))
+  file = open("pool")
+  if each(false, true) { Disk.size.answer_next(:ok(0)) }
+  expect file.length() == blocks
+}
+
+test "padding makes just the length that's asked for, of valid blocks and labels" {
+  length = each(0..=18)
+  save("pool", (edit draft) => {
+    root = draft.append(commit, empty_leaf())
+    draft.pad(commit, length)
+    head_at(root)
+  })
+
+  expect Fs.files["pool"].size == max(length, 3) * block_size
+  for number in 3..length {
+    body: Body = if number is 4 | 16 { :label } else { :counts(0, []) }
+    expect open("pool").read(u32(number)) == Block { commit, body }
+  }
+}
+
 test "a character device is refused" {
   expect open("/dev/null") fails io.Error { reason: :not_file, .. }
 }

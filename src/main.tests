@@ -258,7 +258,8 @@ test "new metadata that's copied over the old outranks an unfinished snapshot" w
     _ = succeed("repair cut -o fixed --generation 5")
     cut = read_file_bytes("cut") else panic("it was just made")
     fixed = read_file_bytes("fixed/metadata") else panic("it was just made")
-    write_file("device", concat([fixed, cut[fixed.size..]]))
+    copied = each(fixed.size, 6 * 4096)  // With its padding, and without.
+    write_file("device", concat([fixed[..copied], cut[copied..]]))
     ran = run_command("repair device -o again")
     expect read_file("again/ranges.txt") == read_file("fixed/ranges.txt")
     expect ran.exit_code == 0

@@ -30,12 +30,12 @@ pub fn repair(path: Path, folder: Path, hints: Hints, may_replace: Bool = false)
     io.exists(folder) returned false or io.is_within(path, folder) returned false
   }
 
-  claim before destination.save(_, _, _, _) {
+  claim before destination.save(_, _, _, _, _) {
     io.make_folders(folder, _) returned _ and destination.would_destroy(folder, path) returned false
   }
 
   // It only replaces metadata if it's asked to, and changes no name until its input has passed.
-  claim before destination.save(_, replaces, _, _) { replaces == may_replace }
+  claim before destination.save(_, replaces, _, _, _) { replaces == may_replace }
   claim before io.Folder.remove(_, _, _) { image.Image.fail_if_changed returned _ }
   claim before file_changes.PendingFile.commit(_) { image.Image.fail_if_changed returned _ }
 
@@ -69,7 +69,7 @@ pub fn repair(path: Path, folder: Path, hints: Hints, may_replace: Bool = false)
   var volumes = List<Totals>(), used_chunks = 0, references = Audit()
 
   heading = ranges.heading(found.is_last_commit)
-  destination.save(folder, may_replace, heading, (edit draft, report) => {
+  destination.save(folder, may_replace, file, heading, (edit draft, report) => {
     claims = recount.collect(file, found, plans, file_changes.create_unnamed(folder))
     losers = claims.settle((first_chunk, counts) => {
       used_chunks += counts.count(count => count > 0)

@@ -436,15 +436,19 @@ test "a second repair doesn't forget what the first one doubted or lost" (drill:
   expect verdicts("again") == inherited(first)
 }
 
+// The number of blocks in a result, up to its last node.
+fn unpadded_length(path: Path) -> Int {
+  roots_of(image.open(path)).map(root => Int(root.block) + 1).max() else panic("it has a volume")
+}
+
+// Its padding is left off, as by an earlier version, so that some old blocks remain.
 test "new metadata outranks every old block, even of a commit that was cut short" (
   drill: Drill,
   cut: Cut,
 ) {
   first = run_drill(Drill { ..drill, advice: :last_commit }, cut: cut)
   if first.is_empty() { return }
-  metadata = io.read("out/metadata")
-  Fs.files["pool"].grow_to(metadata.size, 0)
-  Fs.files["pool"][..metadata.size].copy_from(metadata)
+  copy_over_pool(io.read("out/metadata")[..unpadded_length("out/metadata") * block_size])
   _ = repair("pool", "again", Hints {})
   expect verdicts("again") == inherited(first)
 }
@@ -481,14 +485,13 @@ test "a resolved pool that's copied over an unfinished commit has none of its ma
 // can only be certain of what it held.
 fn expect_to_take_over(folder: Path, held: [List<Verdict>], edit rng: random.Rng) {
   copy_over_pool(io.read("{folder}/metadata"))
-  _ = repair("pool", "again", Hints {}, may_replace: true)
+  expect repair("pool", "again", Hints {}, may_replace: true).survey.damaged_blocks == 0
   expect verdicts("again") == inherited(held)
 
   // The worst damage is to the result's trees and their labels, and spares what lies beyond.
   var bytes = io.read("pool")
-  end = roots_of(image.open("pool")).map(root => root.block).max() else panic("it has a volume")
   share = [0.3, 1.0][rng.below(2)]
-  for number in 0..=Int(end) {
+  for number in 0..unpadded_length("pool") {
     if rng.chance(share) { bytes[number * block_size] ^= 1 }
   }
 

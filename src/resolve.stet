@@ -52,14 +52,14 @@ pub fn resolve(
         and io.is_within(decisions_path, folder) returned false)
   }
 
-  claim before destination.save(_, _, _, _) {
+  claim before destination.save(_, _, _, _, _) {
     io.make_folders(folder, _) returned _
       and destination.would_destroy(folder, path) returned false
       and destination.would_destroy(folder, decisions_path) returned false
   }
 
   // It only replaces metadata if it's asked to, and changes no name until its inputs have passed.
-  claim before destination.save(_, replaces, _, _) { replaces == may_replace }
+  claim before destination.save(_, replaces, _, _, _) { replaces == may_replace }
   claim before io.Folder.remove(_, _, _) {
     Decisions.vet returned _ and image.Image.fail_if_changed returned _
   }
@@ -109,6 +109,7 @@ pub fn resolve(
   destination.save(
     folder,
     may_replace,
+    pool.file,
     ranges.heading(is_last_commit: true),
     (edit draft, report) => {
       var roots = List<Pointer>()

@@ -6,6 +6,7 @@ import filecmp
 import os
 import random
 import shutil
+import struct
 import subprocess
 
 PROGRAM = os.environ["PROGRAM"]
@@ -48,6 +49,15 @@ def bytes_read():
         return int(counters.readline().split()[1])
 
 
+def unpadded_size(result):
+    """The last volume's root is the last block before the padding."""
+    with open(result, "rb") as metadata:
+        superblock = metadata.read(4096)
+    (volumes,) = struct.unpack_from("<H", superblock, 14)
+    (root,) = struct.unpack_from("<I", superblock, 64 + 8 * (volumes - 1))
+    return (root + 1) * 4096
+
+
 def held_at(runs, volume, address):
     """Returns the status and the chunk that `show` gives an address."""
     at = bisect.bisect(runs, (volume, address + 1)) - 1
@@ -83,7 +93,7 @@ def resolve_drill(volumes, size, losses):
     exit_code = subprocess.run(command, stdout=subprocess.DEVNULL).returncode
     # One pass over the pool, one over the scratch file, and about one over the lenders.
     read = bytes_read() - before - os.path.getsize("drill/decisions")
-    assert read <= 3 * os.path.getsize("drill/out/metadata") + 1_000_000
+    assert read <= 3 * unpadded_size("drill/out/metadata") + 1_000_000
     run("check drill/done/metadata")
     has = list(rows(run("show drill/done/metadata")))
     assert exit_code == any(status != "mapped" for _, _, _, (status, _, _) in has)
@@ -127,6 +137,8 @@ def drill(volumes, size, workload, damage, exit_code):
 
     resolve_drill(volumes, size, losses)
     assert certain == certain_runs("drill/done/metadata", losses)
+    for pool, result in ("drill/bad", "drill/out/metadata"), ("drill/out/metadata", "drill/done/metadata"):
+        assert os.path.getsize(result) == max(os.path.getsize(pool), unpadded_size(result))
 
     run("repair drill/bad -o drill/done --replace", exit_code)
     names = ["losses.txt", "metadata", "ranges.txt"]
