@@ -2,7 +2,7 @@
 // repaired before. It shares no code with the repair, and it adds up no tally or clock: it can see
 // the pool as it was before the damage, so it just looks at which of its nodes are left.
 
-import ./block { Block, Mapping, Pointer, Span, Status }
+import ./block { Block, Mapping, Place, Pointer, Span, Status }
 import ./truth { TrueVolume, Truth }
 
 // What a repair says of one address. The cause is worded as in ranges.txt.
@@ -20,10 +20,42 @@ data Extent { pointer: Pointer, low: u32, high: u32 }
 
 pub fn Wreck.knows_last_commit(self) -> Bool {
   last = @before[0].commit.generation
+  if is_written_twice(@survivors, last) { return false }
   match @generation {
     some(told) => told == last and @survivors.any((_, each) => each.commit.generation == last)
     none => @survivors.any((_, each) => each.body is :label | :superblock(_))
   }
+}
+
+// Whether any two surviving blocks of this generation show that it was written twice.
+pub fn is_written_twice(survivors: Map<u32, Block>, generation: u32) -> Bool {
+  blocks = survivors.filter((_, each) => each.commit.generation == generation)
+  blocks.any((number, a) => blocks.any((other_number, b) => {
+    if number == other_number { return false }
+    if a.commit.clock != b.commit.clock { return true }
+    if a.commit.volume_count != b.commit.volume_count { return true }
+    :leaf(place, _) | :branch(place, _) = a.body else return false
+    match b.body {
+      :leaf(other, _) | :branch(other, _) => place.volume == other.volume
+        and (place.tally != other.tally
+          or (place.level == other.level and place.low < other.high and other.low < place.high))
+      :superblock(superblock) => place.high - place.low == a.commit.geometry.volume_size
+        and not stands_for(superblock.roots[place.volume], number, blocks)
+      else => false
+    }
+  }))
+}
+
+// Whether `top` names the node in this block, or a surviving branch that has nothing else below it.
+fn stands_for(top: Pointer, number: u32, blocks: Map<u32, Block>) -> Bool {
+  node = Pointer { block: number, generation: blocks[number].commit.generation }
+  :leaf(place, _) | :branch(place, _) = blocks[number].body else panic("it's a node")
+  top == node or blocks.any((parent, each) => {
+    each.body is :branch(above, [child])
+      and above == Place { ..place, level: place.level + 1 }
+      and child.pointer == node
+      and stands_for(top, parent, blocks)
+  })
 }
 
 // Reads the pool's last commit from the blocks as they were before the damage.
