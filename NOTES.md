@@ -1,7 +1,11 @@
 # Notes
 
 ## Open questions
-None.
+- Should a root's only child be a sign that its generation was written twice? It spans its volume, and
+  the superblock names another block, so by the letter of the ticket it is. But `generate` makes such
+  pools, as with `--seed 17 --volumes 1 --snapshots 0 --size 4 --fanout 2 --generations 6 --requests 3`,
+  and to doubt one that's whole would break rule 11. So for now it isn't, if surviving branches lead
+  to it from the named root.
 
 ## Rules that must always hold
 "The last commit" is the last that finished. A commit writes its nodes before any label or
@@ -11,8 +15,9 @@ superblock.
 2. No mapping is invented: each one that's restored is in a surviving node.
 3. What's reported as recovered or empty is exactly what the pool held at its last commit. Anything
    that may be from an older generation is marked as doubtful. This rests on a valid label or
-   superblock being believed, and on `--generation` being true. `resolve` makes a new commit: what
-   the crew accepted or dropped is from then on what the pool held. Nothing else clears a mark.
+   superblock being believed, on `--generation` being true, and on no generation having been written
+   twice unseen (rule 20). `resolve` makes a new commit: what the crew accepted or dropped is from
+   then on what the pool held. Nothing else clears a mark.
 4. Every logical range of every volume is reported once, as recovered, empty, doubtful or lost.
 5. No chunk ends up with two owners, unless they share it through a snapshot, and its reference
    count is the number of mappings to it. So none is free while a volume maps it.
@@ -42,6 +47,8 @@ superblock.
 19. Once a result is copied whole over the pool that it came from, nothing that the file held before
     makes a repair wrongly certain. With no further damage, every address keeps its status and
     mapping. README.md gives the limit, for a file that an earlier try lengthened.
+20. If the last commit's blocks show that it was written twice, by the signs that README.md lists,
+    nothing is called recovered or empty.
 
 ## Other rules
 - The format is the program's own (src/block.stet). It doesn't read Linux's dm-thin metadata.
@@ -68,6 +75,8 @@ superblock.
   count when rival claims are settled, as stale leaves do. The new metadata is generation G+2.
 - If the last commit is known, the pool has just that commit's volumes. So a snapshot that was set
   aside doesn't come back, even if some of its nodes are still there at a later repair.
+- If the last generation was written twice, the pool keeps every volume that left a trace, as either
+  write may be the one that finished.
 - New metadata is padded to POOL's length, rounded up to a whole block. The padding is valid blocks of
   the new generation, with labels in their usual places, so a repair doesn't count it as damaged.
 - If the last commits left no trace, a snapshot that they took is missing from the new metadata and

@@ -138,6 +138,21 @@ Nothing is restored from those blocks, but a doubtful mapping is lost if they sh
 was given out again. The new metadata is then generation 7. Only the newest generation can be set
 aside, and only if no label or superblock of it survives, and some older block does.
 
+A pool that restarts after a power cut may reuse the unfinished commit's number. The last generation,
+G, is taken to have been written twice if, among its surviving blocks:
+- two differ in clock or number of volumes, or
+- two nodes of one volume differ in tally, or overlap on one level, or
+- a node spans its whole volume, and G's superblock names another root. That leaves out an only
+  child that surviving branches lead to from that root.
+
+The summary then says `Generation G was written twice.`, even with `--generation`, and no range is
+certain. If the pool passes `check`, then `resolve` with no decisions goes by its superblock, and
+leaves the other write out.
+
+**The blocks can't always show a second write, and a repair may then be wrongly certain.** That's so
+if what's left of the two has none of those signs, or if the pool went on to a later commit. It can
+also be a false alarm, if a destroyed root had an only child.
+
 ## How a repair works
 1. **Scan** every block, and note each node that has a valid checksum, key range and generation
    (src/survey.stet).
@@ -261,6 +276,7 @@ If either of the first two checks fails, `repair` or `resolve` stops, and saves 
 - The same drills are run with a random part of one more commit written, and the commit before it
   named. The cut alone makes nothing doubtful or lost, and the new metadata outranks that commit
   when it's copied over the old.
+- On made-up blocks, the summary says that a generation was written twice exactly when the model does.
 - Both reports warn that a snapshot may be missing exactly when the summary does.
 - On a pool with full-size leaves and dozens of windows, the mappings and the losses agree with a
   model that reads the format for itself (test/rivals.py).

@@ -781,3 +781,16 @@ test "a pool that wrote its last generation twice has no range that's certain" w
     }
   })
 }
+
+test "a root's only child is no sign of a second write" with scenarios {
+  with_tool(() => {
+    workload = "--seed 17 --volumes 1 --snapshots 0 --size 4 --fanout 2 --generations 6"
+    _ = succeed("generate -o pool {workload} --requests 3")
+
+    // The superblock names the root at byte 64. A node has its level at 13, and its items at 14.
+    pool = contents_of("pool")
+    root = pool[Int(pool[64]) * 4096..]
+    expect root[13] == 1 and root[14] == 1 and root.le32(32) == 6
+    expect succeed("repair pool -o out").contains("The pool's last commit was generation 6.")
+  })
+}

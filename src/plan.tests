@@ -66,6 +66,15 @@ test "a pointer doesn't vouch for another node that's now in its block" {
 test "neither of two overlapping leaves of one generation is current" {
   blocks: List<(u32, Block)> = [(1, label(1)), (2, leaf(1, 0, 20)), (3, leaf(1, 10, 30))]
   expect described(blocks) == "0: 2 unconfirmed, 20: 3 unconfirmed"
+
+  // If that generation isn't the last, they put no other leaf in doubt.
+  earlier: List<(u32, Block)> = [
+    (1, label(2)),
+    (2, leaf(1, 0, 15)),
+    (3, leaf(1, 10, 20)),
+    (5, leaf(2, 20, 30, tally: 40)),
+  ]
+  expect described(earlier) == "0: 2 unconfirmed, 15: 3 unconfirmed, 20: 5 current"
 }
 
 test "a node that has changed since the scan is noticed" {

@@ -57,6 +57,7 @@ fn last_commit_lines(outcome: Outcome) -> Text {
   if found.is_last_commit { return "The pool's last commit was generation {newest}.\n" }
 
   warning = "So no range is certain, and a later snapshot would be missing altogether.\n"
+  if found.is_written_twice { return "Generation {newest} was written twice.\n{warning}" }
   if outcome.hints.generation is some(told) {
     return "No block of generation {told} survives.\n{warning}"
   }

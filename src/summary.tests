@@ -152,8 +152,8 @@ fn make_up_block(number: u32, edit rng: random.Rng) -> Block {
 
 test "nothing is certain if the last commit was written twice, and just then the summary says so" {
   set_time_limit(120s)
-  var rng = random.new(1), summaries = Map<Text, Int>()
-  for _ in 0..600 {
+  var rng = random.new(1), once = 0, twice = 0
+  for _ in 0..1000 {
     var blocks = List<(u32, Block)>()
     for number in [u32(0), 1, 2, 5, 6, 7] {
       if number == 6 or rng.chance(0.7) { blocks.push((number, make_up_block(number, edit rng))) }
@@ -162,28 +162,29 @@ test "nothing is certain if the last commit was written twice, and just then the
     _ = lay_out(blocks)
     generations = blocks.map(each => each.1.commit.generation)
     if not generations.has(3) { continue }
-    is_labeled = blocks.any(each => each.0 < 2 and each.1.commit.generation == 3)
     named: u32? = if rng.chance(0.5) { none } else { u32(3 + rng.below(4) / 3) }
-    is_last = named == 3 or (named is none and is_labeled and not generations.has(4))
-    is_twice = is_last and model.is_written_twice(Map.of_pairs(blocks), 3)
+    last = named else generations.max() else panic("there's a block")
+    is_last = blocks.any(each => each.1.commit.generation == last and (each.0 < 2 or named == last))
+    is_twice = is_last and model.is_written_twice(Map.of_pairs(blocks), last)
+    is_once = is_last and not is_twice
+    once += Int(is_once)
+    twice += Int(is_twice)
 
     outcome = repair.repair("pool", "out", Hints { generation: named }, may_replace: true)
     lines = verdict_lines(outcome).filter(line => not line.starts_with("Set aside"))
-    expect (lines == ["Generation 3 was written twice.", no_certainty]) == is_twice
-    expect (lines == ["The pool's last commit was generation 3."]) == (is_last and not is_twice)
-    summaries.increment(lines[0])
+    expect (lines == ["Generation {last} was written twice.", no_certainty]) == is_twice
+    expect (lines == ["The pool's last commit was generation {last}."]) == is_once
 
-    found = verdicts("out", knows_last_commit: is_last and not is_twice)
+    found = verdicts("out", knows_last_commit: is_once)
     if is_twice {
       expect found.all(volume => volume.all(verdict => verdict.status is :doubtful | :lost))
 
       // Either write may have been the one that finished, so neither's snapshot is left out.
       for (_, each) in blocks {
-        expect each.commit.generation != 3 or each.commit.volume_count <= found.size
+        expect each.commit.generation != last or each.commit.volume_count <= found.size
       }
     }
   }
 
-  expect summaries["Generation 3 was written twice."] >= 100
-  expect summaries["The pool's last commit was generation 3."] >= 100
+  expect once >= 100 and twice >= 100
 }

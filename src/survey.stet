@@ -1,8 +1,9 @@
-// The first pass of a repair, which reads every block and keeps 16 bytes about each valid node.
+// The first pass of a repair, which reads every block and keeps a few bytes about each valid node.
 
 import system
 import ./block { Block, Commit, Geometry, Place, Pointer }
 import ./image { Image }
+import ./restart { Signs }
 import ./truth { TrueVolume, Truth, is_unfinished }
 
 // A node: where it is, when it was written, and the addresses `low..high` that it describes.
@@ -85,8 +86,9 @@ pub data SetAside {
 }
 
 pub data Survey {
-  commit: Commit,        // The newest that left a trace, and isn't set aside.
-  is_last_commit: Bool,  // Whether it's certain that none finished after it.
+  commit: Commit,          // The newest that left a trace, and isn't set aside.
+  is_last_commit: Bool,    // Whether it's certain that none finished after it.
+  is_written_twice: Bool,  // Its generation was the last, but two commits had that number.
   generations: Generations,
   has_superblock: Bool,
   volumes: List<Remains>,
@@ -136,6 +138,7 @@ type Finds {
   candidate: Candidate,
   named: u32?,     // What the crew gives as the last commit. Any newer block is set aside.
   newest: Commit,  // Of the blocks that aren't set aside.
+  signs: Signs = Signs(),
   generations: Generations = Generations {},
   has_superblock: Bool = false,
   volumes: List<Remains> = [],
@@ -239,9 +242,13 @@ pub fn scan(file: Image, hints: Hints) -> Survey {
     if not is_cut { fail Refusal.later_generation(generations.newest) }
   }
 
+  is_last_generation = (hints.generation else generations.labeled) == finds.newest.generation
+  signs = take finds.signs
+  is_written_twice = is_last_generation and signs.show_two_writes(geometry.volume_size)
+  is_last_commit = is_last_generation and not is_written_twice
+
   // Volumes are never deleted, so any that the last commit lacks is a snapshot that an earlier
   // repair set aside.
-  is_last_commit = (hints.generation else generations.labeled) == finds.newest.generation
   if is_last_commit {
     for remains in finds.volumes.split_off(finds.newest.volume_count) {
       finds.set_aside.leaves.extend(remains.levels[0])
@@ -251,6 +258,7 @@ pub fn scan(file: Image, hints: Hints) -> Survey {
   Survey {
     commit: finds.newest,
     is_last_commit,
+    is_written_twice,
     generations,
     has_superblock: finds.has_superblock,
     blocks,
@@ -290,6 +298,7 @@ fn Finds.note(edit self, number: u32, found: Block) {
   if @named is some(last) and generation > last { return @set_aside.note(number, found) }
 
   if generation > @newest.generation { @newest = found.commit }
+  @signs.note(number, found)
   if found.body is :superblock(_) { @has_superblock = true }
   @volumes.grow_to(found.commit.volume_count, Remains {})
   match found.body {

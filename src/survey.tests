@@ -13,7 +13,7 @@ test "a scan lists each level's nodes, and keeps the newest tally" {
 }
 
 test "only a label, the superblock or the crew can say which commit was the last" {
-  node = (u32(2), leaf(3, 0, 30))
+  node = (u32(9), leaf(3, 0, 30))
   expect not scan(lay_out([node]), Hints {}).is_up_to_date(0)
   expect not scan(lay_out([(1, label(2)), node]), Hints {}).is_up_to_date(0)
   expect scan(lay_out([(1, label(3)), node]), Hints {}).is_up_to_date(0)

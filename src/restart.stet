@@ -1,0 +1,65 @@
+// A pool that restarts after a power cut reuses the number of the commit that was cut short. This
+// looks for signs that the newest generation's blocks come from two such writes.
+
+import ./block { Block, Commit, Place, Pointer }
+
+data Node { pointer: Pointer, place: Place, only_child: Pointer? }
+
+// What's been seen of the newest generation so far.
+pub type Signs {
+  commit: Commit? = none,
+  has_other_commit: Bool = false,
+  roots: List<Pointer> = [],  // Those that its superblock names, if that survives.
+  nodes: List<Node> = [],
+}
+
+pub fn Signs.new() -> Signs { Signs {} }
+
+// The blocks all have to be one pool's.
+pub fn Signs.note(edit self, number: u32, found: Block) {
+  generation = found.commit.generation
+  newest = @commit?.generation else 0
+  if generation < newest { return }
+  if generation > newest { self = Signs { commit: found.commit } }
+
+  if @commit != found.commit { @has_other_commit = true }
+  pointer = Pointer { block: number, generation }
+  match found.body {
+    :superblock(superblock) => @roots = superblock.roots
+    :label | :counts(_, _) => {}
+    :branch(place, [child]) => @nodes.push(Node { pointer, place, only_child: child.pointer })
+    :branch(place, _) | :leaf(place, _) => @nodes.push(Node { pointer, place, only_child: none })
+  }
+}
+
+pub fn Signs.show_two_writes(take self, volume_size: u32) -> Bool {
+  if @has_other_commit { return true }
+
+  // In this order, two neighbors clash if any two nodes do, and an only child follows its parent.
+  @nodes.sort_by(node => (node.place.volume, -Int(node.place.level), node.place.low))
+  for i, node in @nodes {
+    if i > 0 and clash(@nodes[i - 1].place, node.place) { return true }
+    if not spans(node.place, volume_size) { continue }
+    root = @roots.get(node.place.volume) else continue
+
+    // When leaves are joined, a root may be left with one child, which spans the volume too.
+    is_only_child = i > 0 and stands_over(@nodes[i - 1], node)
+    if node.pointer != root and not is_only_child { return true }
+  }
+
+  false
+}
+
+// Whether one write couldn't have made nodes in both of these places.
+fn clash(a: Place, b: Place) -> Bool {
+  overlap = a.level == b.level and a.low < b.high and b.low < a.high
+  a.volume == b.volume and (a.tally != b.tally or overlap)
+}
+
+fn spans(place: Place, volume_size: u32) -> Bool { place.low == 0 and place.high == volume_size }
+
+fn stands_over(parent: Node, child: Node) -> Bool {
+  parent.only_child == child.pointer
+    and parent.place.level == Int(child.place.level) + 1
+    and Place { ..parent.place, level: child.place.level } == child.place
+}
