@@ -42,6 +42,15 @@ spec fn is_ready() -> Bool {
     and vet returned _
 }
 
+// Each name that a result may replace was found free, or its file has been moved away.
+spec fn are_names_free(may_replace: Bool) -> Bool {
+  is_free("ranges.txt") and is_free("losses.txt") and (not may_replace or is_free("metadata"))
+}
+
+spec fn is_free(name: Str) -> Bool {
+  io.Folder.exists(_, name) returned false or io.Folder.rename(_, name, _, _, _) returned _
+}
+
 // Saves the metadata that `fill` writes, and the ranges that it reports, each with its volume. The
 // metadata is as long as the pool that it comes from, so that copying it there leaves no old block.
 pub fn save<E>(
@@ -64,6 +73,10 @@ pub fn save<E>(
   }
 
   claim if succeeds { PendingFile.commit.calls.size == 3 }
+
+  // No old file is lost until the system has let go of them all.
+  claim before io.Folder.remove(_, _, _) { are_names_free(may_replace) }
+  claim before PendingFile.commit(_) { are_names_free(may_replace) }
 
   // Nothing is saved until the metadata has been padded to the pool's length.
   claim before PendingFile.commit(_) {
