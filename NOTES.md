@@ -42,7 +42,8 @@ superblock.
     fault, no file is saved.
 15. `resolve` makes a few passes, and never keeps all the mappings or a table of all the chunks.
 16. Without `--replace`, no metadata is replaced.
-17. A run that's refused leaves FOLDER's files as they were, byte for byte.
+17. A run that's refused leaves FOLDER's files as they were, byte for byte, even if one of the three
+    is locked.
 18. A run that finishes leaves the same three files that it would in a new folder.
 19. Once a result is copied whole over the pool that it came from, nothing that the file held before
     makes a repair wrongly certain. With no further damage, every address keeps its status and
@@ -93,8 +94,10 @@ superblock.
 - `generate` and `damage` replace no file, unless another program puts it there in the instant
   between the last look at its name and the rename.
 - The old files stay until all three new ones are written in full, so the disk needs room for both.
-  Then the old metadata is removed, the reports are renamed, and the new metadata comes last. A kill,
-  a power cut or a disk error in those last steps may leave no metadata, and reports of either run.
+  Then each old one is renamed to `.NAME.replaced~`, metadata first. If one can't be, the others are
+  put back. Otherwise files with those three names are removed, and the new ones take their places,
+  metadata last. A kill, a power cut or a disk error in those steps may leave no metadata, and reports
+  of either run, or none.
 - `--replace` also replaces a read-only file, and the new files don't inherit the old ones' owner or
   permissions. Another hard link to an old file keeps the old contents. A pipe or a device with one
   of the three names is refused.

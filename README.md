@@ -102,10 +102,13 @@ The three files, the summary and the exit code are those of a run into a new fol
 kept.** The folder's other files stay, and a link or a folder with one of the three names is refused.
 So is an input that's inside the folder: to go on from `borrowed/metadata`, save somewhere else.
 
-A refusal leaves the old files as they were. So does running out of room for the new ones, which are
-written beside them. If a kill, a power cut or a disk error comes just as they change places, the
-folder may have no `metadata`. Then ignore its reports, and run the command again, which also clears
-the hidden files that a killed run left. If there is `metadata`, both reports are from the same run.
+A refusal leaves the old files as they were, even if it's because one of them is locked, as by
+`chattr +i`. So does running out of room for the new ones, which are written beside them. (A folder
+that's append-only keeps the refused run's temporary files, since nothing can be removed from it.)
+
+If a kill, a power cut or a disk error comes just as the files change places, the folder may have no
+`metadata`. Then ignore its reports, and run the command again, which also clears the hidden files
+that a killed run left. If there is `metadata`, both reports are from the same run.
 
 ## Copying a result over the pool
 
@@ -250,12 +253,13 @@ tested.
 - A repair scans the original at most once. After their last read of the pool, both commands check
   that nobody has changed it, and only succeed if it passes. That this check notices a new size or
   time is only tested. `resolve` also only succeeds if the decisions pass.
-- Without `--replace`, they remove no metadata, and ask the system to save `metadata` only if that
-  name is free. They do replace any reports in a folder that has no metadata.
-- They remove or replace none of the three files until the new metadata is written, and the pool and
-  any decisions have passed those checks. With `--replace`, the old metadata is removed before any
-  new file takes its name. That each new file is on the disk by then, and that the new metadata comes
-  last, is only tested.
+- Without `--replace`, they don't move or remove `metadata`, and ask the system to save it only if
+  that name is free. They do replace any reports in a folder that has no metadata.
+- They move, remove or replace none of the three files until the new metadata is written, and the
+  pool and any decisions have passed those checks. No old file is removed, and no new one takes its
+  name, until all the old ones have been moved aside. That each new file is on the disk by then, that
+  metadata goes first and comes last, and that the old files are put back if one can't be moved, are
+  only tested.
 - They save nothing until the new metadata has been padded to the length that was found for the pool.
   Finding that length, and what the padding holds, are only tested.
 - Other commands only make files through one function. That it never replaces one is only tested.

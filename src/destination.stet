@@ -9,7 +9,14 @@ import ./image { Draft, Head, Image }
 import ./output { Obstacle }
 import ./ranges { Range }
 
-const names: List<Text> = ["metadata", "ranges.txt", "losses.txt"]
+// The files of a result. An old one has its other name just before it's removed.
+table Part | file: Str    | aside: Str {
+  metadata | "metadata"   | ".metadata.replaced~"
+  ranges   | "ranges.txt" | ".ranges.txt.replaced~"
+  losses   | "losses.txt" | ".losses.txt.replaced~"
+}
+
+const names: List<Text> = Part.all.map(part => Text(part.file))
 
 // Fails if anything in the folder is in the way of a result.
 pub fn vet(path: Path, may_replace: Bool) {
@@ -60,18 +67,23 @@ pub fn save<E>(
   heading: Str,
   fill: fn(edit Draft, fn(Int, Range) fails io.Error) -> Head fails E | io.Error,
 ) {
-  // Unless it may replace, it removes nothing, and saves metadata only where the name is free.
-  claim if not may_replace { io.Folder.remove never called }
+  // Unless it may replace, it leaves any metadata alone, and saves it only where the name is free.
+  claim before io.Folder.rename(_, from, to, _, _) {
+    may_replace or (from != "metadata" and to != "metadata")
+  }
+
+  claim before io.Folder.remove(_, name, _) {
+    any part in Part.all { name == part.aside }
+  }
+
   claim before file_changes.with_uncommitted_file_in(_, name, options, _) {
     may_replace or name != "metadata" or options.overwrite is :nothing
   }
 
   // No name changes until the metadata is whole, three syncs have worked and the folder passes.
-  claim before io.Folder.remove(_, name, durable) { is_ready() and name == "metadata" and durable }
-  claim before PendingFile.commit(_) {
-    is_ready() and (not may_replace or io.Folder.remove returned _)
-  }
-
+  claim before io.Folder.rename(_, _, _, durable, _) { is_ready() and durable }
+  claim before io.Folder.remove(_, _, _) { is_ready() }
+  claim before PendingFile.commit(_) { is_ready() }
   claim if succeeds { PendingFile.commit.calls.size == 3 }
 
   // No old file is lost until the system has let go of them all.
@@ -113,13 +125,36 @@ pub fn save<E>(
 
         // Three names can't change at once. The old metadata goes first and the new comes last, so
         // that no crash leaves either beside the other's reports.
-        if may_replace { folder.remove("metadata") }
+        remove_old(folder, may_replace)
         losses.commit()
         all_ranges.commit()
         metadata.commit()
       })
     })
   })
+}
+
+// Removes all of the old result, or none. A file that can't be removed, as when it's locked, can't
+// be renamed either, and a rename can be undone.
+fn remove_old(folder: io.Folder, may_replace: Bool) {
+  var moved = List<Part>()
+  for part in Part.all {
+    if part is :metadata and not may_replace { continue }
+    {
+      if not folder.exists(part.file) { continue }
+      moved.push(part)  // A rename may fail after it has moved the file.
+      folder.rename(part.file, part.aside)
+    } catch failure {
+      for back in reverse moved {
+        if not folder.exists(back.file) { folder.rename(back.aside, back.file) }
+      }
+
+      fail failure
+    }
+  }
+
+  // This also clears any that a killed run left.
+  for part in Part.all { folder.remove(part.aside, durable: false) }
 }
 
 // Passes on a hidden file and a writer for it. It gets its name if `use` commits it, and is

@@ -85,6 +85,27 @@ test "a link, a folder or a pipe isn't replaced, even if it arrives meanwhile" {
   expect names.all(other => other == name or io.read_text("out/{other}") == "old {other}")
 }
 
+test "whichever old file can't be moved, the others are put back" {
+  may_replace = each(false, true)
+  stuck = each(Part.all)
+  if stuck is :metadata and not may_replace { return }
+  lay_out_old(may_replace)
+  before = folder_contents()
+
+  // The fake disk has no locks, but no file can be renamed over a folder.
+  io.make_folders("out/{stuck.aside}")
+  expect save_empty_pool(may_replace, () => {}) fails io.Error { reason: :is_folder, .. }
+  io.remove("out/{stuck.aside}")
+  expect folder_contents() == before
+}
+
+test "old files that a killed run had moved aside are cleared" {
+  io.make_folders("out")
+  for part in Part.all { io.save("out/{part.aside}", "old") }
+  save_empty_pool(each(false, true), () => {})
+  expect io.list_names("out") == names.sorted()
+}
+
 test "a read-only file is replaced, and the new one doesn't inherit its mode" {
   lay_out_old(may_replace: true)
   for name in names { file_details.chmod("out/{name}", 0o400) }

@@ -36,6 +36,7 @@ pub fn repair(path: Path, folder: Path, hints: Hints, may_replace: Bool = false)
 
   // It only replaces metadata if it's asked to, and changes no name until its input has passed.
   claim before destination.save(_, replaces, _, _, _) { replaces == may_replace }
+  claim before io.Folder.rename(_, _, _, _, _) { image.Image.fail_if_changed returned _ }
   claim before io.Folder.remove(_, _, _) { image.Image.fail_if_changed returned _ }
   claim before file_changes.PendingFile.commit(_) { image.Image.fail_if_changed returned _ }
 

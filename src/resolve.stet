@@ -60,6 +60,10 @@ pub fn resolve(
 
   // It only replaces metadata if it's asked to, and changes no name until its inputs have passed.
   claim before destination.save(_, replaces, _, _, _) { replaces == may_replace }
+  claim before io.Folder.rename(_, _, _, _, _) {
+    Decisions.vet returned _ and image.Image.fail_if_changed returned _
+  }
+
   claim before io.Folder.remove(_, _, _) {
     Decisions.vet returned _ and image.Image.fail_if_changed returned _
   }
