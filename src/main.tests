@@ -794,3 +794,64 @@ test "a root's only child is no sign of a second write" with scenarios {
     expect succeed("repair pool -o out").contains("The pool's last commit was generation 6.")
   })
 }
+
+// "fixed" has the repair of "bad", whose labels are blocks 1, 4 and 16, and say generation 6.
+fn with_labeled_pool(scene: fn()) {
+  with_tool(() => {
+    workload = "--seed 77 --volumes 2 --snapshots 1 --size 60 --chunks 150 --generations 6"
+    expect succeed("generate -o pool {workload} --requests 2 --fanout 8")
+      == "Made a pool of 3 volumes, at generation 6.\n"
+    expect succeed("damage pool -o bad --seed 77 --roots --percent 15")
+      == "Destroyed 13 of 49 blocks.\n"
+    stdout = """
+      Scanned 49 blocks: 13 damaged. The superblock is gone.
+      The pool's last commit was generation 6.
+
+      volume  recovered  empty  doubtful  lost
+           0         46     14         0     0
+           1          6      9        16    29
+           2         42     18         0     0
+
+      The new metadata is generation 7, and uses 90 of 150 chunks.
+      Addresses that remain uncertain: 16 doubtful and 29 lost. See losses.txt.
+
+      """
+    expect run_command("repair bad -o fixed") == CommandResult { exit_code: 1, stdout }
+    scene()
+  })
+}
+
+test "a --generation that's well past the labels is refused, and keeps the old result"
+    with scenarios {
+  with_labeled_pool(() => {
+    before = files_in("fixed")
+    expect run_command("repair bad -o fixed --generation 8 --replace")
+      == refusal("--generation is too high, since a label or the superblock has generation 6")
+    expect files_in("fixed") == before
+  })
+}
+
+test "--generation may be one past the labels, or anything higher if they're gone" with scenarios {
+  with_labeled_pool(() => {
+    expect succeed("damage bad -o unlabelled --block 1 --block 4 --block 16")
+      == "Destroyed 4 of 49 blocks.\n"
+    for (pool, damaged, named) in [("bad", 13, 7), ("unlabelled", 15, 60)] {
+      stdout = """
+        Scanned 49 blocks: {damaged} damaged. The superblock is gone.
+        No block of generation {named} survives.
+        So no range is certain, and a later snapshot would be missing altogether.
+
+        volume  recovered  empty  doubtful  lost
+             0          0      0        60     0
+             1          0      0        31    29
+             2          0      0        60     0
+
+        The new metadata is generation {named + 1}, and uses 90 of 150 chunks.
+        Addresses that remain uncertain: 151 doubtful and 29 lost. See losses.txt.
+
+        """
+      expect run_command("repair {pool} -o out{named} --generation {named}")
+        == CommandResult { exit_code: 1, stdout }
+    }
+  })
+}
