@@ -63,12 +63,21 @@ fn verdict_lines(outcome: Outcome) -> List<Text> {
 
 const no_certainty = "So no range is certain, and a later snapshot would be missing altogether."
 
-test "--generation sets aside just a commit that may not have finished" (traces: Traces) {
+test "--generation sets aside just a commit that may not have finished, and can't be too high" (
+  traces: Traces,
+) {
   traces.lay_out()
-  named = u32(each(0..=5))
+  named = u32(each(0..=6))
   hints = Hints { generation: named, pool_at: 2 }
   if not traces.accepts(named) {
     expect repair.repair("pool", "out", hints) fails Refusal.later_generation(traces.newest())
+    return
+  }
+
+  if traces.has_label_of(traces.newest()) and named > traces.newest() + 1 {
+    expect repair.repair("pool", "out", hints) fails Refusal(refusal)
+      and "{refusal}".contains("too high")
+      and "{refusal}".ends_with("generation {traces.newest()}")
     return
   }
 

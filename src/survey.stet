@@ -200,6 +200,15 @@ pub fn scan(file: Image, hints: Hints) -> Survey {
       }
   }
 
+  // It doesn't believe that two or more commits came after one whose label is the newest block.
+  claim if succeeds and hints.generation is some(last) {
+    every each in result.evidence {
+      if each.1.body is :superblock(_) | :label {
+        each.1.commit.generation < result.generations.newest or last <= each.1.commit.generation + 1
+      }
+    }
+  }
+
   // Whichever blocks survive, the survey is true of the pool, unless --generation is too low.
   claim every truth: Truth {
     if succeeds
