@@ -74,6 +74,8 @@ superblock.
 - The blocks of G+1 are then set aside, and aren't counted as damaged or as another pool's. They
   supply no mapping, gap or snapshot, and neither confirm nor supersede a leaf. Their leaves still
   count when rival claims are settled, as stale leaves do. The new metadata is generation G+2.
+- If a label or the superblock of the chosen pool's newest generation survives, `--generation` may be
+  at most one higher. Otherwise it may be any higher number.
 - If the last commit is known, the pool has just that commit's volumes. So a snapshot that was set
   aside doesn't come back, even if some of its nodes are still there at a later repair.
 - If the last generation was written twice, the pool keeps every volume that left a trace, as either

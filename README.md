@@ -127,7 +127,9 @@ version made it, and for what's resolved from that.
 "The last commit" is the last that finished. A label or the superblock shows which that was, and is
 believed. If none of the newest generation survives, no range is certain, and a later snapshot may
 be missing. The summary says so, and so does the second line of both reports. Look in the host's
-logs, and repair again with `--generation`. **That number is taken on trust.**
+logs, and repair again with `--generation`. **That number is taken on trust.** But if a label or the
+superblock of the newest generation does survive, a number that's more than one higher is refused as
+too high. One higher is allowed, since a disk can drop its last writes.
 
 If the power failed during a commit, name the one before it:
 
@@ -206,8 +208,9 @@ tested.
   had shorter metadata copied over it.
 - Whatever the blocks hold, no leaf is chosen that's newer than `--generation`. A scan is refused
   unless the newer blocks that it found are all of the next generation, and none is a label or the
-  superblock. That it accepts every number that it should is only tested, and so is that the leaves
-  which are set aside count in rival claims.
+  superblock. It's also refused if the number is two or more past a label or superblock of what it
+  takes for the newest generation. That it accepts every number that it should is only tested, and so
+  is that the leaves which are set aside count in rival claims.
 
 **Judging addresses** (src/finding.stet, src/ranges.stet)
 - Each span (a run of addresses) that's judged is one that the chosen leaf has there, or one of its

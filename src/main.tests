@@ -626,6 +626,7 @@ test "a refusal keeps the old result, and no input is ever replaced" with scenar
   with_repaired_pool(() => {
     write_file("junk", "not a pool")
     write_file("none.txt", "")
+    _ = succeed("damage bad -o unlabeled --block 1 --block 4 --block 16")
     write_file("stranger.txt", "0 0 49 accept\n2 0 23 borrow 0\n")
     expect run_command("repair bad -o try").exit_code == 1
     write_file("try/decisions", "")
@@ -633,7 +634,8 @@ test "a refusal keeps the old result, and no input is ever replaced" with scenar
     for (command, reason) in [
       ("repair absent", "no such file"),
       ("repair junk", "no block of a pool survives"),
-      ("repair bad --generation 4294967295", "used up its generation numbers"),
+      ("repair bad --generation 4294967295", "too high"),
+      ("repair unlabeled --generation 4294967295", "used up its generation numbers"),
       ("repair try/metadata", "inside --out"),
       ("resolve bad none.txt", "repair it first"),
       ("resolve fixed/metadata junk", "line 1"),

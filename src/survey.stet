@@ -118,6 +118,7 @@ pub type Refusal =
   | several_pools(List<Candidate>)
   | no_pool_at(u32)
   | later_generation(u32)
+  | earlier_label(u32)
 
 pub Refusal is Shown {
   fn text(self) -> LogLine {
@@ -129,6 +130,8 @@ pub Refusal is Shown {
       }
       :no_pool_at(number) => "--pool-at names block {number}, which is damaged or missing"
       :later_generation(found) => "--generation is too low, since a block has generation {found}"
+      :earlier_label(found) =>
+        "--generation is too high, since a label or the superblock has generation {found}"
     }
   }
 }
@@ -249,6 +252,11 @@ pub fn scan(file: Image, hints: Hints) -> Survey {
   if hints.generation is some(told) and told < generations.newest {
     is_cut = told == generations.newest - 1 and generations.may_end_in_cut()
     if not is_cut { fail Refusal.later_generation(generations.newest) }
+  }
+
+  // A disk can drop its last writes, so one more commit may have left no trace.
+  if hints.generation is some(told) and told > Int(generations.newest) + 1 {
+    if generations.labeled == generations.newest { fail Refusal.earlier_label(generations.newest) }
   }
 
   is_last_generation = (hints.generation else generations.labeled) == finds.newest.generation
