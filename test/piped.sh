@@ -22,3 +22,39 @@ volume  recovered  empty  doubtful  lost
 The new metadata is generation 8, and uses 74 of 150 chunks.
 Nothing is doubtful or lost.
 END
+
+# Each of these passes an input in its own way, and takes the rest of the command's arguments.
+by_stdin() { cat decisions | "$PROGRAM" resolve fixed/metadata /dev/stdin "$@"; }
+by_other_pipe() { cat decisions | "$PROGRAM" resolve fixed/metadata /dev/fd/7 "$@" 7<&0 < /dev/null; }
+by_open_file() { "$PROGRAM" resolve fixed/metadata /dev/fd/7 "$@" 7< decisions; }
+by_removed_decisions() { with_removed decisions resolve fixed/metadata /dev/fd/7 "$@"; }
+by_removed_pool() { with_removed fixed/metadata resolve /dev/fd/7 decisions "$@"; }
+by_removed_original() { with_removed pool repair /dev/fd/7 "$@"; }
+
+# A shell passes a long here-document like this, as an open file that it has removed.
+with_removed() {
+  cp "$1" removed
+  shift
+  { rm removed; "$PROGRAM" "$@"; } 7< removed
+}
+
+for run in by_stdin by_other_pipe by_open_file by_removed_decisions by_removed_pool by_removed_original; do
+  rm -rf new used
+  $run -o new > expected
+  mkdir used
+  for option in "" --replace; do
+    $run -o used $option > summary
+    diff expected summary
+    diff -r new used
+  done
+done
+
+# An input that does have a name in the folder is still refused, even a pipe.
+mkfifo used/pipe
+cp decisions used/decisions
+for input in used/pipe /dev/fd/7 /dev/fd/8; do
+  code=0
+  "$PROGRAM" resolve fixed/metadata $input -o used --replace 7<> used/pipe 8< used/decisions 2> err || code=$?
+  [ "$code" = 2 ]
+  grep -q "inside --out" err
+done
