@@ -251,8 +251,8 @@ tested.
 
 **Files** (src/repair.stet, src/resolve.stet, src/destination.stet, src/main.stet)
 - A repair makes its output folder, and then saves metadata, only after finding that the folder is
-  new, or that the original isn't in it. So does `resolve`, for both of its inputs. That their bytes
-  stay the same is only tested.
+  new, or that the original isn't in it, or is a pipe or a removed file with no path to compare. So
+  does `resolve`, for both of its inputs. That their bytes stay the same is only tested.
 - A repair scans the original at most once. After their last read of the pool, both commands check
   that nobody has changed it, and only succeed if it passes. That this check notices a new size or
   time is only tested. `resolve` also only succeeds if the decisions pass.
@@ -310,3 +310,5 @@ If either of the first two checks fails, `repair` or `resolve` stops, and saves 
   three files were there. A refusal, or a disk that fills while they're written, leaves every file as
   it was. A kill, a power cut or a failing disk leaves the old three, the new three or no metadata.
   Runs that have the same folder take turns.
+- A locked file leaves all three as they were (test/locked.sh, where `chattr` works). A pipe or a
+  removed file gives the same result in a folder that exists as in a new one (test/piped.sh).

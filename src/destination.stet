@@ -35,8 +35,25 @@ pub fn vet(path: Path, may_replace: Bool) {
   }
 }
 
-// Whether a result would take the only name that `input` has. `io.is_within` misses that if the
-// folder is mounted in two places.
+// Whether `input` is in the folder, or below it.
+pub fn holds(path: Path, input: Path) -> Bool {
+  io.is_within(input, path) catch failure {
+    // A shell's pipe has no full path to compare, and nor has a file that's been removed.
+    details = file_details.metadata(input, follow: true) else fail failure
+    if details.kind is :pipe or details.links == 0 { false } else { fail failure }
+  }
+}
+
+// The input was found to be somewhere else, or to have no name.
+pub spec fn is_outside(path: Path, input: Path) -> Bool {
+  io.is_within(input, path) returned false
+    or (io.is_within(input, path) failed
+      and last file_details.metadata(input, _) returned some(details)
+      and (details.kind is :pipe or details.links == 0))
+}
+
+// Whether a result would take the only name that `input` has. `holds` misses that if the folder is
+// mounted in two places.
 pub fn would_destroy(path: Path, input: Path) -> Bool {
   names.any(name => io.is_same_file(input, "{path}/{name}"))
     and file_details.metadata(input, follow: true)?.links == 1

@@ -27,7 +27,7 @@ pub data Outcome {
 pub fn repair(path: Path, folder: Path, hints: Hints, may_replace: Bool = false) -> Outcome {
   // It touches no folder that holds the original.
   claim before io.make_folders(_, _) {
-    io.exists(folder) returned false or io.is_within(path, folder) returned false
+    io.exists(folder) returned false or destination.is_outside(folder, path)
   }
 
   claim before destination.save(_, _, _, _, _) {
@@ -56,7 +56,7 @@ pub fn repair(path: Path, folder: Path, hints: Hints, may_replace: Bool = false)
   ]
 
   file = image.open(path)
-  if io.exists(folder) and io.is_within(path, folder) { fail Obstacle.original_in_output }
+  if io.exists(folder) and destination.holds(folder, path) { fail Obstacle.original_in_output }
   io.make_folders(folder)
   _lock = io.lock("{folder}/")
   destination.vet(folder, may_replace)

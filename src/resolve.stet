@@ -48,8 +48,7 @@ pub fn resolve(
   // It touches no folder that holds either input.
   claim before io.make_folders(_, _) {
     io.exists(folder) returned false
-      or (io.is_within(path, folder) returned false
-        and io.is_within(decisions_path, folder) returned false)
+      or (destination.is_outside(folder, path) and destination.is_outside(folder, decisions_path))
   }
 
   claim before destination.save(_, _, _, _, _) {
@@ -90,7 +89,8 @@ pub fn resolve(
 
   file = image.open(path)
   decisions_file = original.open(decisions_path)
-  if io.exists(folder) and (io.is_within(path, folder) or io.is_within(decisions_path, folder)) {
+  if io.exists(folder)
+      and (destination.holds(folder, path) or destination.holds(folder, decisions_path)) {
     fail Obstacle.input_in_output
   }
 
