@@ -204,8 +204,11 @@ tested.
 - This assumes that `--generation` isn't too low, and that the surviving blocks keep the rules in
   src/truth.stet: they were written correctly, a leaf is only replaced by newer ones, and no label or
   superblock is out of date. That simulated pools keep those rules is only tested.
-- So it doesn't cover forged blocks, an unfinished commit that isn't set aside, or a file that has
-  had shorter metadata copied over it.
+- So it doesn't cover forged blocks, an unfinished commit that isn't set aside, a generation that was
+  written twice, or a file that has had shorter metadata copied over it.
+- Whatever the blocks hold, no leaf is current if the last generation's blocks that the scan found
+  have either of the first two signs of a second write. The third sign, about the superblock's root,
+  is only tested.
 - Whatever the blocks hold, no leaf is chosen that's newer than `--generation`. A scan is refused
   unless the newer blocks that it found are all of the next generation, and none is a label or the
   superblock. It's also refused if the number is two or more past a label or superblock of what it

@@ -40,6 +40,10 @@ pub fn plan(file: Image, survey: Survey, volume: Size) -> List<Piece> {
     every piece in result { has_newest(piece, survey.volumes[volume].levels[0]) }
   }
 
+  claim if succeeds and not survey.is_last_commit {
+    every piece in result { piece.source?.standing is not some(:current) }
+  }
+
   // A leaf that's called current was in use at the last commit.
   claim every truth: Truth {
     if succeeds and survey.fits(truth) and allows_branches_read(truth.volumes[volume]) {

@@ -155,7 +155,12 @@ type Finds {
   }
 
   claim every each in @evidence { @generations.includes(each.1) }
-  claim @newest.generation <= @generations.newest
+  claim @newest.generation <= @generations.newest and @generations.labeled <= @generations.newest
+  claim @signs.generation() == @newest.generation
+  claim every each in @evidence {
+    (@named is some(last) and each.1.commit.generation > last) or @signs.have_seen(each.0, each.1)
+  }
+
   claim @newest.generation >= 1
     or @generations == Generations {}
     or (@named is some(last) and last < @generations.oldest <= @generations.newest)
@@ -208,6 +213,17 @@ pub fn scan(file: Image, hints: Hints) -> Survey {
     every each in result.evidence {
       if each.1.body is :superblock(_) | :label {
         each.1.commit.generation < result.generations.newest or last <= each.1.commit.generation + 1
+      }
+    }
+  }
+
+  // It's only sure of the last commit if one write could have made any two of that one's blocks.
+  claim if succeeds and result.is_last_commit {
+    every a in result.evidence {
+      every b in result.evidence {
+        if a.1.commit.generation == b.1.commit.generation == result.commit.generation {
+          restart.agree(a, b)
+        }
       }
     }
   }
