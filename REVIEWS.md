@@ -127,3 +127,8 @@ It's the same for `resolve`, and for a folder that's new or empty.
 - **Moving `metadata` away leaves its reports unprotected.** After `mv fixed/metadata installed`, a
   repair of another pool into `fixed`, without `--replace`, silently replaced the installed pool's 51
   losses with an empty list.
+
+## Mended since those reviews
+Bugs 1, 2 and 3, and these gaps, within the limits that README.md gives: `resolve` ignoring an
+unfinished commit, old labels under a shorter result, a pool that restarts after a power cut, and a
+`--generation` that's too high. The other findings stand.
