@@ -21,7 +21,7 @@ pub fn newest(nodes: [Sighting], size: u32) -> List<Stretch> {
   var stretches = List<Stretch>(), started = Heap<Size>(), next: Size = 0, at = u32(0)
   while at < size {
     invariant every i in started.items() { i < nodes.size and nodes[i].low <= at }
-    invariant is_waiting(nodes, by_low[..next], started.items(), at)
+    invariant is_waiting(nodes, by_low[..next], started.items(), at)  // None is left out.
     invariant is_heap(started.items(), (a, b) => is_above(nodes, a, b))  // The newest is on top.
     invariant covers(stretches, at)  // Everything before `at` is done.
     invariant every stretch in stretches { shows_newest(nodes, stretch) }  // And it's right.
