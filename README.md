@@ -180,6 +180,7 @@ of metadata, with 66 million mappings, took 12 seconds and 56 MB of memory.
 
 With 66 million mappings and 100,000 decisions, it took 4 seconds and 24 MB, where that pool's repair
 took 5 seconds and 36 MB. With 504 volumes and 2^32 - 1 chunks, it took 5 seconds and 84 MB.
+Those times leave out the padding, which adds 1 to 3 seconds a gigabyte to either command.
 
 ## What's proved
 Each proof is about one step. That the steps get the right options, and each other's answers, is only
