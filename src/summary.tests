@@ -66,6 +66,7 @@ const no_certainty = "So no range is certain, and a later snapshot would be miss
 test "--generation sets aside just a commit that may not have finished, and can't be too high" (
   traces: Traces,
 ) {
+  set_time_limit(120s)
   traces.lay_out()
   named = u32(each(0..=6))
   hints = Hints { generation: named, pool_at: 2 }
