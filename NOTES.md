@@ -68,8 +68,7 @@ superblock.
   generation was written twice, the pool keeps every volume that left a trace, as either write may be
   the one that finished.
 - If the last commits left no trace, a snapshot that they took is missing from the new metadata and
-  from both reports. Their warning is `# no range is certain, and a later snapshot may be missing`. The
-  new metadata doesn't keep that warning, so a repair of it doesn't repeat it.
+  from both reports. Their warning is `# no range is certain, and a later snapshot may be missing`.
 
 ### Rival claims
 - A doubtful mapping loses its chunk if any surviving leaf, even one that's stale or set aside, shows
@@ -107,5 +106,3 @@ superblock.
 - `--replace` also replaces a read-only file, and the new files don't inherit the old ones' owner or
   permissions. Another hard link to an old file keeps the old contents.
 - A run that's refused may leave an empty folder.
-- `generate` and `damage` replace no file, unless another program puts it there in the instant
-  between the last look at its name and the rename.

@@ -158,6 +158,16 @@ leaves the other write out.
 if what's left of the two has none of those signs, or if the pool went on to a later commit. It can
 also be a false alarm, if a destroyed root had an only child.
 
+## Other limits
+- New metadata doesn't keep the warning that a later snapshot may be missing, so neither `resolve` nor
+  another repair repeats it. **`resolve` may say that nothing is lost, though a snapshot is.**
+- Once `metadata` is moved out of a folder, the next run there replaces its reports, even without
+  `--replace`. So move all three files together.
+- A folder whose path ends in `/.`, as in `-o fixed/.`, is refused as invalid. Write `-o fixed`.
+- `generate` is slow for huge volumes, even empty ones. The largest pool takes minutes.
+- `generate` and `damage` replace no file, unless it appears in the instant before they save theirs. So
+  two runs that start together with the same `--out` can replace each other's file.
+
 ## How a repair works
 1. **Scan** every block, and note each node that has a valid checksum, key range and generation
    (src/survey.stet).
