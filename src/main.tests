@@ -157,6 +157,45 @@ test "a volume with no node left is reported as lost" with scenarios {
   })
 }
 
+test "a full pool that keeps its superblock and loses a root is checked, repaired and shown"
+    with scenarios {
+  with_tool(() => {
+    workload = "--volumes 1 --snapshots 1 --size 12 --chunks 9 --fill 100 --generations 1"
+    expect succeed("generate -o pool {workload}")
+      == "Made a pool of 2 volumes, at generation 1.\nIt ran out of chunks, and refused 3 writes.\n"
+    expect succeed("damage pool -o bad --keep-superblock --block 3") == "Destroyed 1 of 6 blocks.\n"
+
+    fault = "block 3 isn't the node that its parent names"
+    expect run_command("check bad") == CommandResult { exit_code: 1, stderr: "thinmend: {fault}\n" }
+    write_file("drop.txt", "1 0 11 drop\n")
+    expect run_command("resolve bad drop.txt -o early")
+      == refusal("the pool has a fault, so repair it first: {fault}")
+    expect run_command("repair bad -o fixed --pool-at 3")
+      == refusal("--pool-at names block 3, which is damaged or missing")
+
+    stdout = """
+      Scanned 6 blocks: 1 damaged. The superblock survives.
+      The pool's last commit was generation 1.
+
+      volume  recovered  empty  doubtful  lost
+           0          9      3         0     0
+           1          0      0         0    12
+
+      The new metadata is generation 2, and uses 9 of 9 chunks.
+      Addresses that remain uncertain: 0 doubtful and 12 lost. See losses.txt.
+
+      """
+    expect run_command("repair bad -o fixed --pool-at 2") == CommandResult { exit_code: 1, stdout }
+
+    before = files_in("fixed")
+    expect run_command("resolve fixed/metadata drop.txt -o fixed --replace")
+      == refusal("POOL or DECISIONS is inside --out, so choose another folder")
+    expect files_in("fixed") == before
+    expect succeed("show fixed/metadata")
+      == "# volume first last status chunk born\n0 0 8 mapped 0 1\n1 0 11 lost - -\n"
+  })
+}
+
 test "with no label left, everything is doubtful until the crew gives the generation"
     with scenarios {
   with_damaged_twins("--block 1 --block 4", () => {
