@@ -6,7 +6,6 @@ import file_details
 import io
 import system { Overwrite }
 import ./image { Draft, Head, Image }
-import ./output { Obstacle }
 import ./ranges { Range }
 
 // The files of a result. An old one has its other name just before it's removed.
@@ -16,27 +15,61 @@ table Part | file: Str    | aside: Str {
   losses   | "losses.txt" | ".losses.txt.replaced~"
 }
 
-const names: List<Text> = Part.all.map(part => Text(part.file))
+// The files that a command works from, and what a refusal calls them.
+pub data Inputs { paths: List<Path>, description: LogLine }
 
-// Fails if anything in the folder is in the way of a result.
-pub fn vet(path: Path, may_replace: Bool) {
-  folder = io.Folder.open_to_read(path)
-  if not may_replace and folder.exists("metadata") {
-    fail Obstacle.has_metadata(folder.error("metadata", :exists))
+pub type Obstacle = holds_input(description: LogLine) | has_metadata(io.Error)
+
+pub Obstacle is Shown {
+  fn text(self) -> LogLine {
+    match self {
+      :holds_input(description) => "{description} is inside --out, so choose another folder"
+      :has_metadata(taken) => "{taken}, so choose another folder, or add --replace"
+    }
+  }
+}
+
+// A folder that's fit for a result. Other runs wait for it until this is dropped.
+pub type Destination { pub readonly path: Path, pub readonly may_replace: Bool, lock: io.Lock }
+
+// Makes the folder if it's missing, and waits for its turn there.
+pub fn reserve(path: Path, may_replace: Bool, inputs: Inputs) -> Destination {
+  in_the_way = Obstacle.holds_input(inputs.description)
+  if io.exists(path) {
+    for input in inputs.paths {
+      if holds(path, input) { fail in_the_way }
+    }
   }
 
-  for name in names {
-    match folder.stat(name)?.kind {
+  io.make_folders(path)
+  lock = io.lock("{path}/")
+  vet(path, may_replace)
+  for input in inputs.paths {
+    if would_destroy(path, input) { fail in_the_way }
+  }
+
+  Destination { path, may_replace, lock }
+}
+
+// Fails if anything in the folder is in the way of a result.
+fn vet(path: Path, may_replace: Bool) {
+  folder = io.Folder.open_to_read(path)
+  if not may_replace and folder.exists(Part.metadata.file) {
+    fail Obstacle.has_metadata(folder.error(Part.metadata.file, :exists))
+  }
+
+  for part in Part.all {
+    match folder.stat(part.file)?.kind {
       none | some(:file) => {}
-      some(:link) => fail folder.error(name, :link)
-      some(:folder) => fail folder.error(name, :is_folder)
-      else => fail folder.error(name, :not_file)
+      some(:link) => fail folder.error(part.file, :link)
+      some(:folder) => fail folder.error(part.file, :is_folder)
+      else => fail folder.error(part.file, :not_file)
     }
   }
 }
 
 // Whether `input` is in the folder, or below it.
-pub fn holds(path: Path, input: Path) -> Bool {
+fn holds(path: Path, input: Path) -> Bool {
   io.is_within(input, path) catch failure {
     // A shell's pipe has no full path to compare, and nor has a file that's been removed.
     details = file_details.metadata(input, follow: true) else fail failure
@@ -54,8 +87,8 @@ pub spec fn is_outside(path: Path, input: Path) -> Bool {
 
 // Whether a result would take the only name that `input` has. `holds` misses that if the folder is
 // mounted in two places.
-pub fn would_destroy(path: Path, input: Path) -> Bool {
-  names.any(name => io.is_same_file(input, "{path}/{name}"))
+fn would_destroy(path: Path, input: Path) -> Bool {
+  Part.all.any(part => io.is_same_file(input, "{path}/{part.file}"))
     and file_details.metadata(input, follow: true)?.links == 1
 }
 
@@ -77,16 +110,15 @@ spec fn is_free(name: Str) -> Bool {
 
 // Saves the metadata that `fill` writes, and the ranges that it reports, each with its volume. The
 // metadata is as long as the pool that it comes from, so that copying it there leaves no old block.
-pub fn save<E>(
-  path: Path,
-  may_replace: Bool,
+pub fn Destination.save<E>(
+  self,
   pool: Image,
   heading: Str,
   fill: fn(edit Draft, fn(Int, Range) fails io.Error) -> Head fails E | io.Error,
 ) {
   // Unless it may replace, it leaves any metadata alone, and saves it only where the name is free.
   claim before io.Folder.rename(_, from, to, _, _) {
-    may_replace or (from != "metadata" and to != "metadata")
+    @may_replace or (from != "metadata" and to != "metadata")
   }
 
   claim before io.Folder.remove(_, name, _) {
@@ -94,7 +126,7 @@ pub fn save<E>(
   }
 
   claim before file_changes.with_uncommitted_file_in(_, name, options, _) {
-    may_replace or name != "metadata" or options.overwrite is :nothing
+    @may_replace or name != "metadata" or options.overwrite is :nothing
   }
 
   // No name changes until the metadata is whole, three syncs have worked and the folder passes.
@@ -104,8 +136,8 @@ pub fn save<E>(
   claim if succeeds { PendingFile.commit.calls.size == 3 }
 
   // No old file is lost until the system has let go of them all.
-  claim before io.Folder.remove(_, _, _) { are_names_free(may_replace) }
-  claim before PendingFile.commit(_) { are_names_free(may_replace) }
+  claim before io.Folder.remove(_, _, _) { are_names_free(@may_replace) }
+  claim before PendingFile.commit(_) { are_names_free(@may_replace) }
 
   // Nothing is saved until the metadata has been padded to the pool's length.
   claim before PendingFile.commit(_) {
@@ -113,11 +145,11 @@ pub fn save<E>(
   }
 
   length = pool.length()
-  folder = io.Folder.open_to_edit(path)
+  folder = io.Folder.open_to_edit(@path)
 
   // With :any_file, the new file inherits nothing from the old, as in a new folder.
-  old_metadata: Overwrite = if may_replace { :any_file } else { :nothing }
-  old_report: Overwrite = if may_replace { :any_file } else { :writable }
+  old_metadata: Overwrite = if @may_replace { :any_file } else { :nothing }
+  old_report: Overwrite = if @may_replace { :any_file } else { :writable }
   with_pending(folder, "metadata", old_metadata, (metadata, edit metadata_writer) => {
     with_pending(folder, "ranges.txt", old_report, (all_ranges, edit ranges_writer) => {
       with_pending(folder, "losses.txt", old_report, (losses, edit losses_writer) => {
@@ -138,11 +170,11 @@ pub fn save<E>(
         ranges_writer.sync()
         losses_writer.sync()
 
-        vet(path, may_replace)  // A name may have been taken meanwhile.
+        vet(@path, @may_replace)  // A name may have been taken meanwhile.
 
         // Three names can't change at once. The old metadata goes first and the new comes last, so
         // that no crash leaves either beside the other's reports.
-        remove_old(folder, may_replace)
+        remove_old(folder, @may_replace)
         losses.commit()
         all_ranges.commit()
         metadata.commit()

@@ -12,11 +12,14 @@ fn disk_with_pool() -> FakeDisk {
 
 with Fs, Disk, FileInfo, FileControl = disk_with_pool()
 
+const names: List<Text> = Part.all.map(part => Text(part.file))
+
 type Refused {}
 
 // Saves a pool of one empty volume in "out". `meanwhile` runs when most of it has been written.
 fn save_empty_pool<E>(may_replace: Bool, meanwhile: fn() fails E | io.Error) {
-  save("out", may_replace, image.open("pool"), "new", (edit draft, _) => {
+  target = reserve("out", may_replace, Inputs { paths: [], description: "nothing" })
+  target.save(image.open("pool"), "new", (edit draft, _) => {
     commit = commit_at(1)
     roots: List<Pointer> = [Builder(commit, 0).finish(edit draft)]
     meanwhile()

@@ -5,9 +5,10 @@ import file_changes
 import io
 import ./damage { Damage, NoSuchBlock }
 import ./decisions { BadLine }
+import ./destination { Obstacle }
 import ./image
 import ./inspect { Fault }
-import ./output { Obstacle }
+import ./output { NoGenerationLeft }
 import ./repair
 import ./resolve
 import ./simulation { Workload }
@@ -134,6 +135,7 @@ fn main() -> u8 {
       NoSuchBlock(missing) => io.report(2, "thinmend: {missing}")
       Refusal(refusal) => io.report(2, "thinmend: {refusal}")
       Obstacle(obstacle) => io.report(2, "thinmend: {obstacle}")
+      NoGenerationLeft(used_up) => io.report(2, "thinmend: {used_up}")
       BadLine(bad_line) => io.report(2, "thinmend: {bad_line}")
       io.Error(failure) => io.report(2, "thinmend: {failure}")
     }

@@ -8,26 +8,15 @@ import ./finding { Finding }
 import ./image { Draft }
 import ./ranges { Ledger, Range, Totals }
 
-pub type Obstacle =
-  | original_in_output
-  | input_in_output
-  | has_metadata(io.Error)
-  | no_generation_left
+pub type NoGenerationLeft {}
 
-pub Obstacle is Shown {
-  fn text(self) -> LogLine {
-    match self {
-      :original_in_output => "the damaged pool is inside --out, so choose another folder"
-      :input_in_output => "POOL or DECISIONS is inside --out, so choose another folder"
-      :has_metadata(taken) => "{taken}, so choose another folder, or add --replace"
-      :no_generation_left => "the pool has used up its generation numbers"
-    }
-  }
+pub NoGenerationLeft is Shown {
+  fn text(self) -> LogLine { "the pool has used up its generation numbers" }
 }
 
 // New metadata is one commit that rewrites every volume.
 pub fn commit_after(last: u32, geometry: Geometry, volume_count: u16) -> Commit {
-  generation = last.checked_add(1) else fail Obstacle.no_generation_left
+  generation = last.checked_add(1) else fail NoGenerationLeft {}
   Commit { geometry, generation, volume_count, clock: u64(volume_count) * u64(generation) }
 }
 

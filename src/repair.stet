@@ -5,10 +5,10 @@ import file_changes
 import io
 import ./audit { Audit }
 import ./block { Commit, Pointer }
-import ./destination
+import ./destination { Destination, Inputs }
 import ./finding
 import ./image { Draft, Head, Image }
-import ./output { Obstacle, VolumeWriter }
+import ./output { VolumeWriter }
 import ./plan { Piece }
 import ./ranges { Range, Totals }
 import ./recount { Losers }
@@ -30,12 +30,12 @@ pub fn repair(path: Path, folder: Path, hints: Hints, may_replace: Bool = false)
     io.exists(folder) returned false or destination.is_outside(folder, path)
   }
 
-  claim before destination.save(_, _, _, _, _) {
+  claim before Destination.save(_, _, _, _) {
     io.make_folders(folder, _) returned _ and destination.would_destroy(folder, path) returned false
   }
 
   // It only replaces metadata if it's asked to, and changes no name until its input has passed.
-  claim before destination.save(_, replaces, _, _, _) { replaces == may_replace }
+  claim before Destination.save(target, _, _, _) { target.may_replace == may_replace }
   claim before io.Folder.rename(_, _, _, _, _) { image.Image.fail_if_changed returned _ }
   claim before io.Folder.remove(_, _, _) { image.Image.fail_if_changed returned _ }
   claim before file_changes.PendingFile.commit(_) { image.Image.fail_if_changed returned _ }
@@ -49,18 +49,15 @@ pub fn repair(path: Path, folder: Path, hints: Hints, may_replace: Bool = false)
     files.read,
     io.make_folders,
     io.lock,
-    destination.save,
+    Destination.save,
     file_changes.create_unnamed,
     spill.Spill.add,
     image.Draft.append,
   ]
 
   file = image.open(path)
-  if io.exists(folder) and destination.holds(folder, path) { fail Obstacle.original_in_output }
-  io.make_folders(folder)
-  _lock = io.lock("{folder}/")
-  destination.vet(folder, may_replace)
-  if destination.would_destroy(folder, path) { fail Obstacle.original_in_output }
+  inputs = Inputs { paths: [path], description: "the damaged pool" }
+  target = destination.reserve(folder, may_replace, inputs)
 
   found = survey.scan(file, hints)
   commit = next_commit(found, hints)
@@ -70,7 +67,7 @@ pub fn repair(path: Path, folder: Path, hints: Hints, may_replace: Bool = false)
   var volumes = List<Totals>(), used_chunks = 0, references = Audit()
 
   heading = ranges.heading(found.is_last_commit)
-  destination.save(folder, may_replace, file, heading, (edit draft, report) => {
+  target.save(file, heading, (edit draft, report) => {
     claims = recount.collect(file, found, plans, file_changes.create_unnamed(folder))
     losers = claims.settle((first_chunk, counts) => {
       used_chunks += counts.count(count => count > 0)

@@ -7,12 +7,12 @@ import ./audit { Audit }
 import ./block { Commit, Pointer }
 import ./census { Census }
 import ./decisions { Decisions }
-import ./destination
+import ./destination { Destination, Inputs }
 import ./finding { Finding }
 import ./image { Head }
 import ./inspect
 import ./original
-import ./output { Obstacle, VolumeWriter }
+import ./output { VolumeWriter }
 import ./ranges { Totals }
 import ./ruling
 import ./spill
@@ -51,14 +51,14 @@ pub fn resolve(
       or (destination.is_outside(folder, path) and destination.is_outside(folder, decisions_path))
   }
 
-  claim before destination.save(_, _, _, _, _) {
+  claim before Destination.save(_, _, _, _) {
     io.make_folders(folder, _) returned _
       and destination.would_destroy(folder, path) returned false
       and destination.would_destroy(folder, decisions_path) returned false
   }
 
   // It only replaces metadata if it's asked to, and changes no name until its inputs have passed.
-  claim before destination.save(_, replaces, _, _, _) { replaces == may_replace }
+  claim before Destination.save(target, _, _, _) { target.may_replace == may_replace }
   claim before io.Folder.rename(_, _, _, _, _) {
     Decisions.vet returned _ and image.Image.fail_if_changed returned _
   }
@@ -81,7 +81,7 @@ pub fn resolve(
     files.read,
     io.make_folders,
     io.lock,
-    destination.save,
+    Destination.save,
     file_changes.create_unnamed,
     spill.Spill.add,
     image.Draft.append,
@@ -89,17 +89,8 @@ pub fn resolve(
 
   file = image.open(path)
   decisions_file = original.open(decisions_path)
-  if io.exists(folder)
-      and (destination.holds(folder, path) or destination.holds(folder, decisions_path)) {
-    fail Obstacle.input_in_output
-  }
-
-  io.make_folders(folder)
-  _lock = io.lock("{folder}/")
-  destination.vet(folder, may_replace)
-  if destination.would_destroy(folder, path) or destination.would_destroy(folder, decisions_path) {
-    fail Obstacle.input_in_output
-  }
+  inputs = Inputs { paths: [path, decisions_path], description: "POOL or DECISIONS" }
+  target = destination.reserve(folder, may_replace, inputs)
 
   pool = inspect.mount(file)
   commit =
@@ -110,40 +101,34 @@ pub fn resolve(
   var changes = Changes {}, volumes = List<Totals>(), used_chunks = 0, references = Audit()
 
   // Everything happens inside the save, so a refusal changes no file.
-  destination.save(
-    folder,
-    may_replace,
-    pool.file,
-    ranges.heading(is_last_commit: true),
-    (edit draft, report) => {
-      var roots = List<Pointer>()
-      var census = Census(pool.commit, file_changes.create_unnamed(folder))
-      for volume in u16(0)..commit.volume_count {
-        var writer = VolumeWriter(commit, volume)
-        ruling.each_finding(pool, volume, decided.list, (found, had) => {
-          writer.add(found, edit draft, edit references, report)
-          census.note(volume, found.span.start, had, found.span.mapping)
-          changes.note(found)
-        })
-
-        (root, totals) = writer.finish(edit draft, report)
-        roots.push(root)
-        volumes.push(totals)
-      }
-
-      kinship = census.finish((first_chunk, counts) => {
-        used_chunks += counts.count(count => count > 0)
-        references.note_counts(first_chunk, counts)
-        draft.append_counts(commit, first_chunk, counts)
+  target.save(pool.file, ranges.heading(is_last_commit: true), (edit draft, report) => {
+    var roots = List<Pointer>()
+    var census = Census(pool.commit, file_changes.create_unnamed(folder))
+    for volume in u16(0)..commit.volume_count {
+      var writer = VolumeWriter(commit, volume)
+      ruling.each_finding(pool, volume, decided.list, (found, had) => {
+        writer.add(found, edit draft, edit references, report)
+        census.note(volume, found.span.start, had, found.span.mapping)
+        changes.note(found)
       })
 
-      decided.vet((borrower, lender) => kinship.share_a_chunk(borrower, lender))
-      pool.file.fail_if_changed()
-      decisions_file.fail_if_changed()
-      if not references.is_balanced() { panic("the reference counts don't match the mappings") }
-      Head { commit, roots }
-    },
-  )
+      (root, totals) = writer.finish(edit draft, report)
+      roots.push(root)
+      volumes.push(totals)
+    }
+
+    kinship = census.finish((first_chunk, counts) => {
+      used_chunks += counts.count(count => count > 0)
+      references.note_counts(first_chunk, counts)
+      draft.append_counts(commit, first_chunk, counts)
+    })
+
+    decided.vet((borrower, lender) => kinship.share_a_chunk(borrower, lender))
+    pool.file.fail_if_changed()
+    decisions_file.fail_if_changed()
+    if not references.is_balanced() { panic("the reference counts don't match the mappings") }
+    Head { commit, roots }
+  })
 
   Resolution { commit, changes, volumes, used_chunks }
 }

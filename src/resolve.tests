@@ -220,5 +220,5 @@ test "a chunk with two owners has to be repaired first, even if one of them is d
 
 test "a pool at the last generation can't have another" {
   _ = save_volumes([[]], generation: u32.max_value())
-  expect resolve_with([], "out") fails Obstacle.no_generation_left
+  expect resolve_with([], "out") fails output.NoGenerationLeft {}
 }
