@@ -1,12 +1,10 @@
-// Saves metadata, losses.txt and ranges.txt in an output folder, as one result. No name changes
-// until all three files are on the disk, so a refusal or a full disk leaves the folder as it was.
+// The output folder: who may use it, and how its three files change places as one. No name changes
+// until all three are on the disk, so a refusal or a full disk leaves the folder as it was.
 
 import file_changes { PendingFile, SaveOptions, Writer }
 import file_details
 import io
 import system { Overwrite }
-import ./image { Draft, Head, Image }
-import ./ranges { Range }
 
 // The files of a result. An old one has its other name just before it's removed.
 table Part | file: Str    | aside: Str {
@@ -93,10 +91,7 @@ fn would_destroy(path: Path, input: Path) -> Bool {
 }
 
 spec fn is_ready() -> Bool {
-  image.write returned _
-    and Writer.sync.calls.size == 3
-    and Writer.sync never failed
-    and vet returned _
+  Writer.sync.calls.size == 3 and Writer.sync never failed and vet returned _
 }
 
 // Each name that a result may replace was found free, or its file has been moved away.
@@ -108,13 +103,10 @@ spec fn is_free(name: Str) -> Bool {
   io.Folder.exists(_, name) returned false or io.Folder.rename(_, name, _, _, _) returned _
 }
 
-// Saves the metadata that `fill` writes, and the ranges that it reports, each with its volume. The
-// metadata is as long as the pool that it comes from, so that copying it there leaves no old block.
+// Saves what `fill` writes as the metadata, ranges.txt and losses.txt.
 pub fn Destination.save<E>(
   self,
-  pool: Image,
-  heading: Str,
-  fill: fn(edit Draft, fn(Int, Range) fails io.Error) -> Head fails E | io.Error,
+  fill: fn(edit Writer, edit Writer, edit Writer) fails E | io.Error,
 ) {
   // Unless it may replace, it leaves any metadata alone, and saves it only where the name is free.
   claim before io.Folder.rename(_, from, to, _, _) {
@@ -139,12 +131,6 @@ pub fn Destination.save<E>(
   claim before io.Folder.remove(_, _, _) { are_names_free(@may_replace) }
   claim before PendingFile.commit(_) { are_names_free(@may_replace) }
 
-  // Nothing is saved until the metadata has been padded to the pool's length.
-  claim before PendingFile.commit(_) {
-    last Image.length(_) returned blocks and Draft.pad(_, _, blocks) returned _
-  }
-
-  length = pool.length()
   folder = io.Folder.open_to_edit(@path)
 
   // With :any_file, the new file inherits nothing from the old, as in a new folder.
@@ -153,19 +139,7 @@ pub fn Destination.save<E>(
   with_pending(folder, "metadata", old_metadata, (metadata, edit metadata_writer) => {
     with_pending(folder, "ranges.txt", old_report, (all_ranges, edit ranges_writer) => {
       with_pending(folder, "losses.txt", old_report, (losses, edit losses_writer) => {
-        ranges_writer.add(heading)
-        losses_writer.add(heading)
-        image.write(edit metadata_writer, (edit draft) => {
-          head = fill(edit draft, (volume, range) => {
-            line = range.line(volume)
-            ranges_writer.add(line)
-            if range.is_uncertain() { losses_writer.add(line) }
-          })
-
-          draft.pad(head.commit, length)
-          head
-        })
-
+        fill(edit metadata_writer, edit ranges_writer, edit losses_writer)
         metadata_writer.sync()
         ranges_writer.sync()
         losses_writer.sync()

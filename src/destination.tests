@@ -1,29 +1,20 @@
 import file_details
 import system { FakeDisk }
-import ./block { Pointer }
-import ./builder { Builder }
-import ./fixtures { commit_at }
 
-fn disk_with_pool() -> FakeDisk {
-  var disk = FakeDisk.new()
-  disk.files["pool"] = []
-  disk
-}
-
-with Fs, Disk, FileInfo, FileControl = disk_with_pool()
+with Fs, Disk, FileInfo, FileControl = FakeDisk.new()
 
 const names: List<Text> = Part.all.map(part => Text(part.file))
 
 type Refused {}
 
-// Saves a pool of one empty volume in "out". `meanwhile` runs when most of it has been written.
-fn save_empty_pool<E>(may_replace: Bool, meanwhile: fn() fails E | io.Error) {
+// Saves a small result in "out". `meanwhile` runs when it has been written, but not synced.
+fn save_result<E>(may_replace: Bool, meanwhile: fn() fails E | io.Error) {
   target = reserve("out", may_replace, Inputs { paths: [], description: "nothing" })
-  target.save(image.open("pool"), "new", (edit draft, _) => {
-    commit = commit_at(1)
-    roots: List<Pointer> = [Builder(commit, 0).finish(edit draft)]
+  target.save((edit metadata, edit all_ranges, edit losses) => {
+    metadata.add([u8(1); 3 * 4096])
+    all_ranges.add("new")
+    losses.add("new")
     meanwhile()
-    Head { commit, roots }
   })
 }
 
@@ -44,13 +35,13 @@ test "a refusal at the last moment leaves the folder as it was" {
   may_replace = each(false, true)
   lay_out_old(may_replace)
   before = folder_contents()
-  expect save_empty_pool(may_replace, () => fail Refused {}) fails Refused {}
+  expect save_result(may_replace, () => fail Refused {}) fails Refused {}
   expect folder_contents() == before
 }
 
 test "metadata that arrives meanwhile is kept, and so are its reports" {
   lay_out_old(may_replace: false)
-  expect save_empty_pool(
+  expect save_result(
     false,
     () => io.open_to_write("out/metadata").add("old metadata"),
   ) fails Obstacle.has_metadata(io.Error { reason: :exists, .. })
@@ -59,7 +50,7 @@ test "metadata that arrives meanwhile is kept, and so are its reports" {
 
 test "a disk that's even a byte too small leaves the folder as it was" {
   io.make_folders("out")
-  save_empty_pool(false, () => {})
+  save_result(false, () => {})
   needed = folder_contents().sum(((_, bytes)) => bytes.size)
   io.remove_tree("out")
 
@@ -67,7 +58,7 @@ test "a disk that's even a byte too small leaves the folder as it was" {
   lay_out_old(may_replace)
   before = folder_contents()
   Fs.free_bytes = each(0, 4096, needed - 6, needed - 3, needed - 1)
-  expect save_empty_pool(may_replace, () => {}) fails io.Error { reason: :full, .. }
+  expect save_result(may_replace, () => {}) fails io.Error { reason: :full, .. }
   expect folder_contents() == before
 }
 
@@ -75,7 +66,7 @@ test "a link, a folder or a pipe isn't replaced, even if it arrives meanwhile" {
   name = names[each(0..3)]
   reason = each(system.FsError.link, :is_folder, :not_file)
   lay_out_old(may_replace: true)
-  expect save_empty_pool(true, () => {
+  expect save_result(true, () => {
     io.remove("out/{name}")
     match reason {
       :link => file_details.make_symlink("absent", "out/{name}")
@@ -97,7 +88,7 @@ test "whichever old file can't be moved, the others are put back" {
 
   // The fake disk has no locks, but no file can be renamed over a folder.
   io.make_folders("out/{stuck.aside}")
-  expect save_empty_pool(may_replace, () => {}) fails io.Error { reason: :is_folder, .. }
+  expect save_result(may_replace, () => {}) fails io.Error { reason: :is_folder, .. }
   io.remove("out/{stuck.aside}")
   expect folder_contents() == before
 }
@@ -105,14 +96,14 @@ test "whichever old file can't be moved, the others are put back" {
 test "old files that a killed run had moved aside are cleared" {
   io.make_folders("out")
   for part in Part.all { io.save("out/{part.aside}", "old") }
-  save_empty_pool(each(false, true), () => {})
+  save_result(each(false, true), () => {})
   expect io.list_names("out") == names.sorted()
 }
 
 test "a read-only file is replaced, and the new one doesn't inherit its mode" {
   lay_out_old(may_replace: true)
   for name in names { file_details.chmod("out/{name}", 0o400) }
-  save_empty_pool(true, () => {})
+  save_result(true, () => {})
   expect names.all(name => file_details.metadata("out/{name}", follow: false)?.mode == 0o644)
 }
 

@@ -73,17 +73,15 @@ pub fn save_new<E>(path: Path, fill: fn(edit file_changes.Writer) fails E | io.E
 
 // Saves the metadata that `fill` writes, as a new file.
 pub fn save<E>(path: Path, fill: fn(edit Draft) -> Head fails E | io.Error) {
-  save_new(path, (edit writer) => write(edit writer, fill))
+  save_new(path, (edit writer) => {
+    var draft = Draft(writer.take())
+    head = fill(edit draft)
+    writer = draft.finish(head)
+  })
 }
 
-// Writes whole metadata to an empty file: the nodes that `fill` adds, the labels and the
-// superblock.
-pub fn write<E>(edit writer: file_changes.Writer, fill: fn(edit Draft) -> Head fails E | io.Error) {
-  var draft = Draft { writer: writer.take() }
-  head = fill(edit draft)
-  draft.finish(head)
-  writer = take draft.writer
-}
+// The writer's file has to be empty.
+pub fn Draft.new(take writer: file_changes.Writer) -> Draft { Draft { writer } }
 
 // Adds a block at the end, and returns its number.
 pub fn Draft.append(edit self, commit: Commit, body: Body) -> u32 {
@@ -122,7 +120,8 @@ fn Draft.end(self) -> u32 {
     else fail io.Error { path: @writer.name, reason: :too_large }
 }
 
-fn Draft.finish(edit self, head: Head) {
+// Writes the labels and the superblock, and gives the writer back.
+pub fn Draft.finish(take self, head: Head) -> file_changes.Writer {
   var label = 1
   while label < @end() {
     @overwrite(u32(label), head.commit, :label)
@@ -131,4 +130,5 @@ fn Draft.finish(edit self, head: Head) {
 
   superblock = Superblock { roots: head.roots, counts_from: @counts_from, counts_to: @counts_to }
   @overwrite(0, head.commit, :superblock(superblock))
+  take @writer
 }

@@ -87,7 +87,7 @@ fn save_damaged(path: Path, out: Path, order: Damage) -> u8 {
 fn repair_pool(path: Path, folder: Path, hints: Hints, may_replace: Bool) -> u8 {
   outcome = repair.repair(path, folder, hints, may_replace)
   Console.print(summary.text(outcome))
-  if summary.is_complete(outcome.volumes) { 0 } else { 1 }
+  if outcome.saved.is_complete() { 0 } else { 1 }
 }
 
 fn resolve_pool(path: Path, decisions_path: Path, folder: Path, may_replace: Bool) -> u8 {
@@ -96,7 +96,7 @@ fn resolve_pool(path: Path, decisions_path: Path, folder: Path, may_replace: Boo
   }
 
   Console.print(summary.resolution_text(resolution))
-  if summary.is_complete(resolution.volumes) { 0 } else { 1 }
+  if resolution.saved.is_complete() { 0 } else { 1 }
 }
 
 fn check(path: Path) -> u8 {

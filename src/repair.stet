@@ -3,25 +3,18 @@
 
 import file_changes
 import io
-import ./audit { Audit }
-import ./block { Commit, Pointer }
+import ./block { Commit }
 import ./destination { Destination, Inputs }
 import ./finding
-import ./image { Draft, Head, Image }
-import ./output { VolumeWriter }
+import ./image
+import ./output { Saved }
 import ./plan { Piece }
-import ./ranges { Range, Totals }
-import ./recount { Losers }
+import ./ranges
+import ./recount
 import ./spill
 import ./survey { Hints, Survey }
 
-pub data Outcome {
-  hints: Hints,
-  survey: Survey,
-  generation: u32,  // Of the new metadata.
-  volumes: List<Totals>,
-  used_chunks: Int,
-}
+pub data Outcome { hints: Hints, survey: Survey, saved: Saved }
 
 // Repairs the pool at `path`, and saves metadata, losses.txt and ranges.txt in `folder`.
 pub fn repair(path: Path, folder: Path, hints: Hints, may_replace: Bool = false) -> Outcome {
@@ -30,12 +23,12 @@ pub fn repair(path: Path, folder: Path, hints: Hints, may_replace: Bool = false)
     io.exists(folder) returned false or destination.is_outside(folder, path)
   }
 
-  claim before Destination.save(_, _, _, _) {
+  claim before Destination.save(_, _) {
     io.make_folders(folder, _) returned _ and destination.would_destroy(folder, path) returned false
   }
 
   // It only replaces metadata if it's asked to, and changes no name until its input has passed.
-  claim before Destination.save(target, _, _, _) { target.may_replace == may_replace }
+  claim before Destination.save(target, _) { target.may_replace == may_replace }
   claim before io.Folder.rename(_, _, _, _, _) { image.Image.fail_if_changed returned _ }
   claim before io.Folder.remove(_, _, _) { image.Image.fail_if_changed returned _ }
   claim before file_changes.PendingFile.commit(_) { image.Image.fail_if_changed returned _ }
@@ -49,7 +42,7 @@ pub fn repair(path: Path, folder: Path, hints: Hints, may_replace: Bool = false)
     files.read,
     io.make_folders,
     io.lock,
-    Destination.save,
+    output.save,
     file_changes.create_unnamed,
     spill.Spill.add,
     image.Draft.append,
@@ -64,31 +57,21 @@ pub fn repair(path: Path, folder: Path, hints: Hints, may_replace: Bool = false)
   var plans = List<List<Piece>>()
   for volume in 0..found.volumes.size { plans.push(plan.plan(file, found, volume)) }
 
-  var volumes = List<Totals>(), used_chunks = 0, references = Audit()
-
   heading = ranges.heading(found.is_last_commit)
-  target.save(file, heading, (edit draft, report) => {
+  saved = output.save(target, file, commit, heading, (edit out, report) => {
     claims = recount.collect(file, found, plans, file_changes.create_unnamed(folder))
-    losers = claims.settle((first_chunk, counts) => {
-      used_chunks += counts.count(count => count > 0)
-      references.note_counts(first_chunk, counts)
-      draft.append_counts(commit, first_chunk, counts)
-    })
-
-    var roots = List<Pointer>()
-    for volume, pieces in plans {
-      (root, totals) =
-        rebuild(file, pieces, losers, commit, u16(volume), edit draft, edit references, report)
-      roots.push(root)
-      volumes.push(totals)
+    losers = claims.settle((first_chunk, counts) => out.add_counts(first_chunk, counts))
+    for pieces in plans {
+      out.add_volume(
+        report,
+        add => for piece in pieces { finding.each_finding(file, piece, losers, add) },
+      )
     }
 
     file.fail_if_changed()
-    if not references.is_balanced() { panic("the reference counts don't match the mappings") }
-    Head { commit, roots }
   })
 
-  Outcome { hints, survey: found, generation: commit.generation, volumes, used_chunks }
+  Outcome { hints, survey: found, saved }
 }
 
 // The new metadata comes after any commit that's known, even an unfinished one, so that it would
@@ -96,24 +79,4 @@ pub fn repair(path: Path, folder: Path, hints: Hints, may_replace: Bool = false)
 fn next_commit(found: Survey, hints: Hints) -> Commit {
   last = max(hints.generation else 0, found.generations.newest)
   output.commit_after(last, found.commit.geometry, u16(found.volumes.size))
-}
-
-fn rebuild(
-  file: Image,
-  pieces: [Piece],
-  losers: Losers,
-  commit: Commit,
-  volume: u16,
-  edit draft: Draft,
-  edit references: Audit,
-  report: fn(Int, Range) fails io.Error,
-) -> (Pointer, Totals) {
-  var writer = VolumeWriter(commit, volume)
-  for piece in pieces {
-    finding.each_finding(file, piece, losers, found => {
-      writer.add(found, edit draft, edit references, report)
-    })
-  }
-
-  writer.finish(edit draft, report)
 }

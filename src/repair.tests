@@ -5,9 +5,10 @@ import crc
 import file_details
 import random
 import system { FakeDisk }
-import ./block { Block, Geometry, Mapping, Place, Span, Status, block_size }
+import ./block { Block, Geometry, Mapping, Place, Pointer, Span, Status, block_size }
 import ./damage { Damage }
 import ./fixtures { label, lay_out, leaf, mapped }
+import ./image { Image }
 import ./inspect { Fault }
 import ./model { Verdict, Wreck }
 import ./readback { inherited, verdicts }
@@ -217,7 +218,7 @@ fn run_drill(drill: Drill, scale: Scale = :small, cut: Cut? = none) -> List<List
   expected = wreck.verdicts()
   expect found.size == expected.size
   chunks = expected.flat_map(volume => volume.filter_map(verdict => verdict.mapping?.chunk))
-  expect outcome.used_chunks == Set.of(chunks).size
+  expect outcome.saved.used_chunks == Set.of(chunks).size
   for volume, volume_verdicts in found {
     for address, verdict in volume_verdicts {
       // Whatever is reported as certain is true.
@@ -228,8 +229,8 @@ fn run_drill(drill: Drill, scale: Scale = :small, cut: Cut? = none) -> List<List
       expect verdict == expected[volume][address]
     }
 
-    expect outcome.volumes[volume].lost == volume_verdicts.count(each => each.status is :lost)
-    expect outcome.volumes[volume].doubtful
+    expect outcome.saved.volumes[volume].lost == volume_verdicts.count(each => each.status is :lost)
+    expect outcome.saved.volumes[volume].doubtful
       == volume_verdicts.count(each => each.status is :doubtful)
   }
 
@@ -472,7 +473,7 @@ test "a resolved pool that's copied over an unfinished commit has none of its ma
   var survivors = Map<u32, Block>()
   expect not begin_next_commit(drill, :small, :late, edit survivors).is_empty()
   io.save("decisions", "")
-  expect resolve.resolve("pool", "decisions", "out").commit.generation == 8
+  expect resolve.resolve("pool", "decisions", "out").saved.commit.generation == 8
   copy_over_pool(io.read("out/metadata"))
 
   // Each volume's root is its only node.

@@ -3,17 +3,15 @@
 
 import file_changes
 import io
-import ./audit { Audit }
-import ./block { Commit, Pointer }
 import ./census { Census }
 import ./decisions { Decisions }
 import ./destination { Destination, Inputs }
 import ./finding { Finding }
-import ./image { Head }
+import ./image
 import ./inspect
 import ./original
-import ./output { VolumeWriter }
-import ./ranges { Totals }
+import ./output { Saved }
+import ./ranges
 import ./ruling
 import ./spill
 
@@ -30,12 +28,7 @@ fn Changes.note(edit self, found: Finding) {
   }
 }
 
-pub data Resolution {
-  commit: Commit,  // Of the new metadata.
-  changes: Changes,
-  volumes: List<Totals>,
-  used_chunks: Int,
-}
+pub data Resolution { changes: Changes, saved: Saved }
 
 // Applies the decisions to the pool at `path`, and saves metadata, losses.txt and ranges.txt in
 // `folder`.
@@ -51,14 +44,14 @@ pub fn resolve(
       or (destination.is_outside(folder, path) and destination.is_outside(folder, decisions_path))
   }
 
-  claim before Destination.save(_, _, _, _) {
+  claim before Destination.save(_, _) {
     io.make_folders(folder, _) returned _
       and destination.would_destroy(folder, path) returned false
       and destination.would_destroy(folder, decisions_path) returned false
   }
 
   // It only replaces metadata if it's asked to, and changes no name until its inputs have passed.
-  claim before Destination.save(target, _, _, _) { target.may_replace == may_replace }
+  claim before Destination.save(target, _) { target.may_replace == may_replace }
   claim before io.Folder.rename(_, _, _, _, _) {
     Decisions.vet returned _ and image.Image.fail_if_changed returned _
   }
@@ -81,7 +74,7 @@ pub fn resolve(
     files.read,
     io.make_folders,
     io.lock,
-    Destination.save,
+    output.save,
     file_changes.create_unnamed,
     spill.Spill.add,
     image.Draft.append,
@@ -98,37 +91,27 @@ pub fn resolve(
   var decided = Decisions(pool.commit)
   decisions_file.file.each_line(line => decided.add_line(line))
 
-  var changes = Changes {}, volumes = List<Totals>(), used_chunks = 0, references = Audit()
-
   // Everything happens inside the save, so a refusal changes no file.
-  target.save(pool.file, ranges.heading(is_last_commit: true), (edit draft, report) => {
-    var roots = List<Pointer>()
+  var changes = Changes {}
+  heading = ranges.heading(is_last_commit: true)
+  saved = output.save(target, pool.file, commit, heading, (edit out, report) => {
     var census = Census(pool.commit, file_changes.create_unnamed(folder))
     for volume in u16(0)..commit.volume_count {
-      var writer = VolumeWriter(commit, volume)
-      ruling.each_finding(pool, volume, decided.list, (found, had) => {
-        writer.add(found, edit draft, edit references, report)
-        census.note(volume, found.span.start, had, found.span.mapping)
-        changes.note(found)
-      })
-
-      (root, totals) = writer.finish(edit draft, report)
-      roots.push(root)
-      volumes.push(totals)
+      out.add_volume(
+        report,
+        add => ruling.each_finding(pool, volume, decided.list, (found, had) => {
+          add(found)
+          census.note(volume, found.span.start, had, found.span.mapping)
+          changes.note(found)
+        }),
+      )
     }
 
-    kinship = census.finish((first_chunk, counts) => {
-      used_chunks += counts.count(count => count > 0)
-      references.note_counts(first_chunk, counts)
-      draft.append_counts(commit, first_chunk, counts)
-    })
-
+    kinship = census.finish((first_chunk, counts) => out.add_counts(first_chunk, counts))
     decided.vet((borrower, lender) => kinship.share_a_chunk(borrower, lender))
     pool.file.fail_if_changed()
     decisions_file.fail_if_changed()
-    if not references.is_balanced() { panic("the reference counts don't match the mappings") }
-    Head { commit, roots }
   })
 
-  Resolution { commit, changes, volumes, used_chunks }
+  Resolution { changes, saved }
 }

@@ -134,7 +134,7 @@ fn run_drill(pool: [List<Verdict>], edit rng: random.Rng) -> Changes {
   expect_no_harm(pool, lines, found)
 
   addresses = found.flat_map(volume => volume)
-  expect resolution.used_chunks == chunks_of(addresses).size
+  expect resolution.saved.used_chunks == chunks_of(addresses).size
   expect resolution.changes == Changes {
     accepted: addresses.count(each => each.cause == "accepted"),
     dropped: addresses.count(each => each.cause == "dropped"),

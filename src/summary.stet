@@ -1,24 +1,19 @@
 // Words the outcome of a repair, or of the crew's decisions.
 
 import unicode
+import ./output { Saved }
 import ./ranges { Totals }
 import ./repair { Outcome }
 import ./resolve { Changes, Resolution }
 
-pub fn is_complete(volumes: [Totals]) -> Bool {
-  volumes.all(totals => totals.doubtful == 0 and totals.lost == 0)
-}
-
-pub fn text(outcome: Outcome) -> Text {
-  chunk_count = outcome.survey.commit.geometry.chunk_count
-  closing = closing_lines(outcome.volumes, outcome.generation, outcome.used_chunks, chunk_count)
-  [scan_lines(outcome), volume_table(outcome.volumes), closing].join("\n")
-}
+pub fn text(outcome: Outcome) -> Text { with_totals(scan_lines(outcome), outcome.saved) }
 
 pub fn resolution_text(resolution: Resolution) -> Text {
-  Resolution { commit, changes, volumes, used_chunks } = resolution
-  closing = closing_lines(volumes, commit.generation, used_chunks, commit.geometry.chunk_count)
-  [changes_line(changes), volume_table(volumes), closing].join("\n")
+  with_totals(changes_line(resolution.changes), resolution.saved)
+}
+
+fn with_totals(opening: Str, saved: Saved) -> Text {
+  "{opening}\n{volume_table(saved.volumes)}\n{closing_lines(saved)}"
 }
 
 fn changes_line(changes: Changes) -> Text {
@@ -84,12 +79,13 @@ fn volume_table(volumes: [Totals]) -> Text {
   unicode.format_table(rows, [unicode.Align.right; 5])
 }
 
-fn closing_lines(volumes: [Totals], generation: u32, used_chunks: Int, chunk_count: Int) -> Text {
-  capacity = chunk_count.with_noun("chunk", "chunks")
-  saved = "The new metadata is generation {generation}, and uses {used_chunks.with_commas()} of {capacity}."
-  if is_complete(volumes) { return "{saved}\nNothing is doubtful or lost." }
+fn closing_lines(saved: Saved) -> Text {
+  used = saved.used_chunks.with_commas()
+  capacity = Int(saved.commit.geometry.chunk_count).with_noun("chunk", "chunks")
+  usage = "The new metadata is generation {saved.commit.generation}, and uses {used} of {capacity}."
+  if saved.is_complete() { return "{usage}\nNothing is doubtful or lost." }
 
-  doubtful = volumes.sum(totals => totals.doubtful).with_commas()
-  lost = volumes.sum(totals => totals.lost).with_commas()
-  "{saved}\nAddresses that remain uncertain: {doubtful} doubtful and {lost} lost. See losses.txt."
+  doubtful = saved.volumes.sum(totals => totals.doubtful).with_commas()
+  lost = saved.volumes.sum(totals => totals.lost).with_commas()
+  "{usage}\nAddresses that remain uncertain: {doubtful} doubtful and {lost} lost. See losses.txt."
 }

@@ -97,7 +97,7 @@ test "--generation sets aside just a commit that may not have finished, and can'
 
   outcome = repair.repair("pool", "out", hints)
   expect verdict_lines(outcome) == expected
-  expect outcome.generation == if later > 0 { named + 2 } else { named + 1 }
+  expect outcome.saved.commit.generation == if later > 0 { named + 2 } else { named + 1 }
   expect outcome.survey.foreign_blocks == Int(traces.foreign_label is not none)
 }
 
