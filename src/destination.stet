@@ -6,7 +6,7 @@ import file_details
 import io
 import system { Overwrite }
 
-// The files of a result. An old one has its other name just before it's removed.
+// The files of a result, in the order that old ones are moved aside, just before they're removed.
 table Part | file: Str    | aside: Str {
   metadata | "metadata"   | ".metadata.replaced~"
   ranges   | "ranges.txt" | ".ranges.txt.replaced~"
@@ -103,7 +103,8 @@ spec fn is_free(name: Str) -> Bool {
   io.Folder.exists(_, name) returned false or io.Folder.rename(_, name, _, _, _) returned _
 }
 
-// Saves what `fill` writes as the metadata, ranges.txt and losses.txt.
+// Saves what `fill` writes as the metadata, ranges.txt and losses.txt. The claims spell out those
+// names, so that they'd catch a slip in `Part`.
 pub fn Destination.save<E>(
   self,
   fill: fn(edit Writer, edit Writer, edit Writer) fails E | io.Error,
@@ -132,28 +133,13 @@ pub fn Destination.save<E>(
   claim before PendingFile.commit(_) { are_names_free(@may_replace) }
 
   folder = io.Folder.open_to_edit(@path)
-
-  // With :any_file, the new file inherits nothing from the old, as in a new folder.
-  old_metadata: Overwrite = if @may_replace { :any_file } else { :nothing }
-  old_report: Overwrite = if @may_replace { :any_file } else { :writable }
-  with_pending(folder, "metadata", old_metadata, (metadata, edit metadata_writer) => {
-    with_pending(folder, "ranges.txt", old_report, (all_ranges, edit ranges_writer) => {
-      with_pending(folder, "losses.txt", old_report, (losses, edit losses_writer) => {
-        fill(edit metadata_writer, edit ranges_writer, edit losses_writer)
-        metadata_writer.sync()
-        ranges_writer.sync()
-        losses_writer.sync()
-
-        vet(@path, @may_replace)  // A name may have been taken meanwhile.
-
-        // Three names can't change at once. The old metadata goes first and the new comes last, so
-        // that no crash leaves either beside the other's reports.
-        remove_old(folder, @may_replace)
-        losses.commit()
-        all_ranges.commit()
-        metadata.commit()
-      })
-    })
+  with_new_files(folder, @may_replace, (edit metadata, edit all_ranges, edit losses) => {
+    fill(edit metadata, edit all_ranges, edit losses)
+    metadata.sync()
+    all_ranges.sync()
+    losses.sync()
+    vet(@path, @may_replace)  // A name may have been taken meanwhile.
+    remove_old(folder, @may_replace)
   })
 }
 
@@ -180,24 +166,51 @@ fn remove_old(folder: io.Folder, may_replace: Bool) {
   for part in Part.all { folder.remove(part.aside, durable: false) }
 }
 
-// Passes on a hidden file and a writer for it. It gets its name if `use` commits it, and is
-// otherwise removed.
-fn with_pending<E>(
+// Passes on a writer for each part. Three names can't change at once, so the metadata is outermost,
+// and gets its name last. As the old one went first, no crash leaves either beside the other's
+// reports.
+fn with_new_files<E>(
   folder: io.Folder,
-  name: Str,
-  overwrite: Overwrite,
-  use: fn(PendingFile, edit Writer) fails E | io.Error,
+  may_replace: Bool,
+  use: fn(edit Writer, edit Writer, edit Writer) fails E | io.Error,
 ) {
-  options = SaveOptions { mode: 0o666, overwrite }
-  file_changes.with_uncommitted_file_in(folder, name, options, pending => {
+  with_new_file(folder, :metadata, may_replace, (edit metadata) => {
+    with_new_file(folder, :ranges, may_replace, (edit all_ranges) => {
+      with_new_file(folder, :losses, may_replace, (edit losses) => {
+        use(edit metadata, edit all_ranges, edit losses)
+      })
+    })
+  })
+}
+
+// Passes on a writer for a hidden file, which gets its name if `use` succeeds, and is otherwise
+// removed.
+fn with_new_file<E>(
+  folder: io.Folder,
+  part: Part,
+  may_replace: Bool,
+  use: fn(edit Writer) fails E | io.Error,
+) {
+  options = SaveOptions { mode: 0o666, overwrite: overwrite(part, may_replace) }
+  file_changes.with_uncommitted_file_in(folder, part.file, options, pending => {
     // A Writer needs a File, which would close the pending file if it were dropped. So the handle
     // is given back on both paths.
-    file = io.File.of(pending.file.into_owner(), folder.name_of(name))
-    file_changes.write_from(file, 0, (edit writer) => use(pending, edit writer)) catch failure {
+    file = io.File.of(pending.file.into_owner(), folder.name_of(part.file))
+    file_changes.write_from(file, 0, (edit writer) => {
+      use(edit writer)
+      pending.commit()
+    }) catch failure {
       _ = file.into_handle().into_id()
       fail failure
     }
 
     _ = file.into_handle().into_id()
   })
+}
+
+// With :any_file, the new file inherits nothing from the old, as in a new folder.
+table overwrite(part: Part, may_replace: Bool) -> Overwrite {
+  _         | true  => :any_file
+  :metadata | false => :nothing
+  _         | false => :writable
 }
