@@ -22,7 +22,7 @@ pub fn Wreck.knows_last_commit(self) -> Bool {
   last = @before[0].commit.generation
   if is_written_twice(@survivors, last) { return false }
   match @generation {
-    some(told) => told == last and @survivors.any((_, each) => each.commit.generation == last)
+    some(named) => named == last and @survivors.any((_, each) => each.commit.generation == last)
     none => @survivors.any((_, each) => each.body is :label | :superblock(_))
   }
 }

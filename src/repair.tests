@@ -199,7 +199,7 @@ fn run_drill(drill: Drill, scale: Scale = :small, cut: Cut? = none) -> List<List
   outcome = repair("pool", "out", Hints { generation }) catch survey.Refusal(refusal) {
     expect survivors.is_empty()
     expect refusal
-      == if unfinished.is_empty() { :no_pool } else { :later_generation(drill.generations + 1) }
+      == if unfinished.is_empty() { :no_pool } else { :generation_too_low(drill.generations + 1) }
     return []
   }
 

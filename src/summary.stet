@@ -53,8 +53,8 @@ fn last_commit_lines(outcome: Outcome) -> Text {
 
   warning = "So no range is certain, and a later snapshot would be missing altogether.\n"
   if found.is_written_twice { return "Generation {newest} was written twice.\n{warning}" }
-  if outcome.hints.generation is some(told) {
-    return "No block of generation {told} survives.\n{warning}"
+  if outcome.hints.generation is some(named) {
+    return "No block of generation {named} survives.\n{warning}"
   }
 
   var lines =

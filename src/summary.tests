@@ -71,7 +71,7 @@ test "--generation sets aside just a commit that may not have finished, and can'
   named = u32(each(0..=6))
   hints = Hints { generation: named, pool_at: 2 }
   if not traces.accepts(named) {
-    expect repair.repair("pool", "out", hints) fails Refusal.later_generation(traces.newest())
+    expect repair.repair("pool", "out", hints) fails Refusal.generation_too_low(traces.newest())
     return
   }
 

@@ -59,13 +59,14 @@ spec fn Remains.lies_before(self, end: Int) -> Bool {
   }
 }
 
-spec fn Remains.has_none_after(self, last: u32) -> Bool {
+spec fn Remains.has_none_after(self, named: u32) -> Bool {
   every level in @levels {
-    every node in level { node.generation <= last }
+    every node in level { node.generation <= named }
   }
 }
 
-// What the crew knows and the blocks may not show.
+// What the crew knows and the blocks may not show. The generation that they give as the last commit
+// is called `named` throughout.
 pub data Hints { generation: u32? = none, pool_at: u32? = none }
 
 // The generations of a pool's valid blocks, including any that are set aside.
@@ -117,8 +118,8 @@ pub type Refusal =
   | no_pool
   | several_pools(List<Candidate>)
   | no_pool_at(u32)
-  | later_generation(u32)
-  | earlier_label(u32)
+  | generation_too_low(newest: u32)
+  | generation_too_high(labeled: u32)
 
 pub Refusal is Shown {
   fn text(self) -> LogLine {
@@ -129,9 +130,10 @@ pub Refusal is Shown {
         "there are blocks of several pools, so choose one: {system.unquoted_line(choices)}"
       }
       :no_pool_at(number) => "--pool-at names block {number}, which is damaged or missing"
-      :later_generation(found) => "--generation is too low, since a block has generation {found}"
-      :earlier_label(found) =>
-        "--generation is too high, since a label or the superblock has generation {found}"
+      :generation_too_low(newest) =>
+        "--generation is too low, since a block has generation {newest}"
+      :generation_too_high(labeled) =>
+        "--generation is too high, since a label or the superblock has generation {labeled}"
     }
   }
 }
@@ -158,14 +160,14 @@ type Finds {
   claim @newest.generation <= @generations.newest and @generations.labeled <= @generations.newest
   claim @signs.generation() == @newest.generation
   claim every each in @evidence {
-    (@named is some(last) and each.1.commit.generation > last) or @signs.have_seen(each.0, each.1)
+    (@named is some(named) and each.1.commit.generation > named) or @signs.have_seen(each.0, each.1)
   }
 
   claim @newest.generation >= 1
     or @generations == Generations {}
-    or (@named is some(last) and last < @generations.oldest <= @generations.newest)
-  claim if @named is some(last) {
-    @newest.generation <= last and every remains in @volumes { remains.has_none_after(last) }
+    or (@named is some(named) and named < @generations.oldest <= @generations.newest)
+  claim if @named is some(named) {
+    @newest.generation <= named and every remains in @volumes { remains.has_none_after(named) }
   }
 
 spec fn Generations.includes(self, found: Block) -> Bool {
@@ -201,18 +203,19 @@ pub fn scan(file: Image, hints: Hints) -> Survey {
 
   // It keeps no node that's newer than the commit that the crew names. The only newer blocks that
   // it puts up with are those that the next commit could have written before a cut.
-  claim if succeeds and hints.generation is some(last) {
-    (every remains in result.volumes { remains.has_none_after(last) })
+  claim if succeeds and hints.generation is some(named) {
+    (every remains in result.volumes { remains.has_none_after(named) })
       and every each in result.evidence {
-        each.1.commit.generation <= last or is_unfinished(each.1, last)
+        each.1.commit.generation <= named or is_unfinished(each.1, named)
       }
   }
 
   // It doesn't believe that two or more commits came after one whose label is the newest block.
-  claim if succeeds and hints.generation is some(last) {
+  claim if succeeds and hints.generation is some(named) {
     every each in result.evidence {
       if each.1.body is :superblock(_) | :label {
-        each.1.commit.generation < result.generations.newest or last <= each.1.commit.generation + 1
+        each.1.commit.generation < result.generations.newest
+          or named <= each.1.commit.generation + 1
       }
     }
   }
@@ -265,14 +268,16 @@ pub fn scan(file: Image, hints: Hints) -> Survey {
   geometry = chosen else only_pool(pools, hints)
   var finds = pools.swap_remove(geometry) else panic("the chosen pool has a block")
   generations = finds.generations
-  if hints.generation is some(told) and told < generations.newest {
-    is_cut = told == generations.newest - 1 and generations.may_end_in_cut()
-    if not is_cut { fail Refusal.later_generation(generations.newest) }
+  if hints.generation is some(named) and named < generations.newest {
+    is_cut = named == generations.newest - 1 and generations.may_end_in_cut()
+    if not is_cut { fail Refusal.generation_too_low(generations.newest) }
   }
 
   // A disk can drop its last writes, so one more commit may have left no trace.
-  if hints.generation is some(told) and told > Int(generations.newest) + 1 {
-    if generations.labeled == generations.newest { fail Refusal.earlier_label(generations.newest) }
+  if hints.generation is some(named) and named > Int(generations.newest) + 1 {
+    if generations.labeled == generations.newest {
+      fail Refusal.generation_too_high(generations.newest)
+    }
   }
 
   is_last_generation = (hints.generation else generations.labeled) == finds.newest.generation
@@ -328,7 +333,7 @@ fn Finds.note(edit self, number: u32, found: Block) {
   @evidence = proof_only(@evidence + [(number, found)])
   @candidate.blocks += 1
   @generations.note(found)
-  if @named is some(last) and generation > last { return @set_aside.note(number, found) }
+  if @named is some(named) and generation > named { return @set_aside.note(number, found) }
 
   if generation > @newest.generation { @newest = found.commit }
   @signs.note(number, found)
@@ -372,8 +377,8 @@ fn note_roots(edit volumes: List<Remains>, roots: [Pointer]) {
 
 fn Remains.note_node(edit self, number: u32, generation: u32, place: Place) {
   claim if (old self).lies_before(number) { @lies_before(number + 1) }
-  claim every last: u32 {
-    if (old self).has_none_after(last) and generation <= last { @has_none_after(last) }
+  claim every named: u32 {
+    if (old self).has_none_after(named) and generation <= named { @has_none_after(named) }
   }
 
   claim every volume: TrueVolume {

@@ -20,7 +20,7 @@ test "only a label, the superblock or the crew can say which commit was the last
   expect scan(lay_out([(0, superblock(3)), node]), Hints {}).is_up_to_date(0)
   expect scan(lay_out([node]), Hints { generation: 3 }).is_up_to_date(0)
   expect not scan(lay_out([(1, label(3)), node]), Hints { generation: 4 }).is_up_to_date(0)
-  expect scan(lay_out([node]), Hints { generation: 2 }) fails Refusal.later_generation(3)
+  expect scan(lay_out([node]), Hints { generation: 2 }) fails Refusal.generation_too_low(3)
 }
 
 test "the clock shows whether a volume was idle, or lost a whole commit" {

@@ -32,9 +32,9 @@ pub spec fn Truth.allows_all(self, blocks: [(u32, Block)], named: u32?) -> Bool 
   }
 }
 
-// Whether the commit after `last` could have written this block without finishing.
-pub spec fn is_unfinished(found: Block, last: u32) -> Bool {
-  found.commit.generation == last + 1 and found.body is not :superblock(_) | :label
+// Whether the commit after `named` could have written this block without finishing.
+pub spec fn is_unfinished(found: Block, named: u32) -> Bool {
+  found.commit.generation == named + 1 and found.body is not :superblock(_) | :label
 }
 
 // Whether the pool could have left this block here. Labels and the superblock are never stale.
