@@ -40,7 +40,7 @@ pub fn plan(file: Image, survey: Survey, volume: Size) -> List<Piece> {
     every piece in result { has_newest(piece, survey.volumes[volume].levels[0]) }
   }
 
-  claim if succeeds and not survey.is_last_commit {
+  claim if succeeds and not survey.knows_last_commit() {
     every piece in result { piece.source?.standing is not some(:current) }
   }
 

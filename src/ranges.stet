@@ -4,9 +4,9 @@ import ./block { Status }
 import ./finding { Cause, Finding }
 
 // A report may be handed on without the summary, so it says for itself if it may not be whole.
-pub fn heading(is_last_commit: Bool) -> Text {
+pub fn heading(knows_last_commit: Bool) -> Text {
   columns = "# volume first last status cause\n"
-  if is_last_commit { return columns }
+  if knows_last_commit { return columns }
   "{columns}# no range is certain, and a later snapshot may be missing\n"
 }
 

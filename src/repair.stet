@@ -14,7 +14,7 @@ import ./recount
 import ./spill
 import ./survey { Hints, Survey }
 
-pub data Outcome { hints: Hints, survey: Survey, saved: Saved }
+pub data Outcome { survey: Survey, saved: Saved }
 
 // Repairs the pool at `path`, and saves metadata, losses.txt and ranges.txt in `folder`.
 pub fn repair(path: Path, folder: Path, hints: Hints, may_replace: Bool = false) -> Outcome {
@@ -57,7 +57,7 @@ pub fn repair(path: Path, folder: Path, hints: Hints, may_replace: Bool = false)
   var plans = List<List<Piece>>()
   for volume in 0..found.volumes.size { plans.push(plan.plan(file, found, volume)) }
 
-  heading = ranges.heading(found.is_last_commit)
+  heading = ranges.heading(found.knows_last_commit())
   saved = output.save(target, file, commit, heading, (edit out, report) => {
     claims = recount.collect(file, found, plans, file_changes.create_unnamed(folder))
     losers = claims.settle((first_chunk, counts) => out.add_counts(first_chunk, counts))
@@ -71,7 +71,7 @@ pub fn repair(path: Path, folder: Path, hints: Hints, may_replace: Bool = false)
     file.fail_if_changed()
   })
 
-  Outcome { hints, survey: found, saved }
+  Outcome { survey: found, saved }
 }
 
 // The new metadata comes after any commit that's known, even an unfinished one, so that it would

@@ -208,7 +208,7 @@ fn run_drill(drill: Drill, scale: Scale = :small, cut: Cut? = none) -> List<List
   expect outcome.survey.foreign_blocks == 0
   wreck = Wreck { before: blocks, survivors, generation, unfinished }
   knows_last_commit = wreck.knows_last_commit()
-  expect outcome.survey.is_last_commit == knows_last_commit
+  expect outcome.survey.knows_last_commit() == knows_last_commit
   expect summary.text(outcome).contains("no range is certain") == not knows_last_commit
   found = verdicts("out", knows_last_commit)
 
@@ -501,7 +501,7 @@ fn expect_to_take_over(folder: Path, held: [List<Verdict>], edit rng: random.Rng
     return
   }
 
-  for volume, found in verdicts("last", outcome.survey.is_last_commit) {
+  for volume, found in verdicts("last", outcome.survey.knows_last_commit()) {
     for address, verdict in found {
       if verdict.status is :recovered | :empty {
         expect verdict == Verdict { ..held[volume][address], cause: "-" }
@@ -586,7 +586,7 @@ test "forged blocks can't make a repair crash, or save an inconsistent pool" (dr
   }
 
   outcome = repair("pool", "out", Hints {})
-  _ = verdicts("out", outcome.survey.is_last_commit)
+  _ = verdicts("out", outcome.survey.knows_last_commit())
 }
 
 // A leaf of a pool whose volume is always cut at the addresses 10 and 20.

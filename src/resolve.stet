@@ -93,7 +93,7 @@ pub fn resolve(
 
   // Everything happens inside the save, so a refusal changes no file.
   var changes = Changes {}
-  heading = ranges.heading(is_last_commit: true)
+  heading = ranges.heading(knows_last_commit: true)
   saved = output.save(target, pool.file, commit, heading, (edit out, report) => {
     var census = Census(pool.commit, file_changes.create_unnamed(folder))
     for volume in u16(0)..commit.volume_count {

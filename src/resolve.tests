@@ -190,7 +190,7 @@ fn repaired_pool(seed: Int) -> List<List<Verdict>> {
   io.save("bad", damaged)
   outcome = repair.repair("bad", "fixed", Hints {})
   io.copy_file("fixed/metadata", "pool")
-  verdicts("fixed", outcome.survey.is_last_commit)
+  verdicts("fixed", outcome.survey.knows_last_commit())
 }
 
 test "a repaired pool is resolved as the model says, and a later repair keeps the decisions" {

@@ -5,8 +5,9 @@ import ./output { Saved }
 import ./ranges { Totals }
 import ./repair { Outcome }
 import ./resolve { Changes, Resolution }
+import ./survey { Generations, Survey }
 
-pub fn text(outcome: Outcome) -> Text { with_totals(scan_lines(outcome), outcome.saved) }
+pub fn text(outcome: Outcome) -> Text { with_totals(scan_lines(outcome.survey), outcome.saved) }
 
 pub fn resolution_text(resolution: Resolution) -> Text {
   with_totals(changes_line(resolution.changes), resolution.saved)
@@ -23,8 +24,7 @@ fn changes_line(changes: Changes) -> Text {
   "Addresses changed: {accepted} accepted, {dropped} dropped and {borrowed} borrowed.\n"
 }
 
-fn scan_lines(outcome: Outcome) -> Text {
-  found = outcome.survey
+fn scan_lines(found: Survey) -> Text {
   var lines = "Scanned {found.blocks.with_noun("block", "blocks")}: {found.damaged_blocks.with_commas()} damaged"
   if found.foreign_blocks > 0 {
     lines.add(", {found.foreign_blocks.with_commas()} from other pools")
@@ -43,30 +43,29 @@ fn scan_lines(outcome: Outcome) -> Text {
     lines.add("Set aside {blocks} of the unfinished generation {found.generations.newest}.\n")
   }
 
-  lines + last_commit_lines(outcome)
+  lines + last_commit_lines(found)
 }
 
-fn last_commit_lines(outcome: Outcome) -> Text {
-  found = outcome.survey
+fn last_commit_lines(found: Survey) -> Text {
   newest = found.commit.generation
-  if found.is_last_commit { return "The pool's last commit was generation {newest}.\n" }
-
   warning = "So no range is certain, and a later snapshot would be missing altogether.\n"
-  if found.is_written_twice { return "Generation {newest} was written twice.\n{warning}" }
-  if outcome.hints.generation is some(named) {
-    return "No block of generation {named} survives.\n{warning}"
+  match found.last_commit {
+    :known => "The pool's last commit was generation {newest}.\n"
+    :written_twice => "Generation {newest} was written twice.\n{warning}"
+    :gone(named) => "No block of generation {named} survives.\n{warning}"
+    :unlabeled => {
+      doubt = "Generation {newest} is the newest that survives, but it may not have been the last."
+      "{doubt}\n{warning}{advice_lines(found.generations)}"
+    }
   }
+}
 
-  var lines =
-    "Generation {newest} is the newest that survives, but it may not have been the last.\n{warning}"
-  lines.add(
+fn advice_lines(generations: Generations) -> Text {
+  newest = generations.newest
+  advice =
     "If the host's logs show that it was the last, repair again with --generation {newest}.\n"
-  )
-  if found.generations.may_end_in_cut() {
-    lines.add("If they show that it never finished, repair again with --generation {newest - 1}.\n")
-  }
-
-  lines
+  if not generations.may_end_in_cut() { return advice }
+  "{advice}If they show that it never finished, repair again with --generation {newest - 1}.\n"
 }
 
 fn volume_table(volumes: [Totals]) -> Text {

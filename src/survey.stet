@@ -86,10 +86,16 @@ pub data SetAside {
   leaves: List<Sighting> = [],  // They only show who was given which chunk.
 }
 
+// What's known of the pool's last commit.
+pub type LastCommit =
+  | known          // It's the survey's commit.
+  | written_twice  // It had that commit's generation, but so did another.
+  | gone(u32)      // The crew named this generation, and no block of it survives.
+  | unlabeled      // No label of the newest generation survives, and the crew named none.
+
 pub data Survey {
-  commit: Commit,          // The newest that left a trace, and isn't set aside.
-  is_last_commit: Bool,    // Whether it's certain that none finished after it.
-  is_written_twice: Bool,  // Its generation was the last, but two commits had that number.
+  commit: Commit,  // The newest that left a trace, and isn't set aside.
+  last_commit: LastCommit,
   generations: Generations,
   has_superblock: Bool,
   volumes: List<Remains>,
@@ -100,10 +106,13 @@ pub data Survey {
   evidence: ProofOnly<List<(u32, Block)>>,  // The pool's valid blocks, with their numbers.
 }
 
+pub fn Survey.knows_last_commit(self) -> Bool { @last_commit is :known }
+
 // All that the survey says is true of the pool.
 pub spec fn Survey.fits(self, truth: Truth) -> Bool {
   truth.is_coherent()
-    and (not @is_last_commit or (@commit == truth.commit and @volumes.size == truth.volumes.size))
+    and (not @knows_last_commit()
+      or (@commit == truth.commit and @volumes.size == truth.volumes.size))
     and all_fit(@volumes, truth)
 }
 
@@ -221,7 +230,7 @@ pub fn scan(file: Image, hints: Hints) -> Survey {
   }
 
   // It's only sure of the last commit if one write could have made any two of that one's blocks.
-  claim if succeeds and result.is_last_commit {
+  claim if succeeds and result.knows_last_commit() {
     every a in result.evidence {
       every b in result.evidence {
         if a.1.commit.generation == b.1.commit.generation == result.commit.generation {
@@ -280,14 +289,12 @@ pub fn scan(file: Image, hints: Hints) -> Survey {
     }
   }
 
-  is_last_generation = (hints.generation else generations.labeled) == finds.newest.generation
-  signs = take finds.signs
-  is_written_twice = is_last_generation and signs.show_two_writes(geometry.volume_size)
-  is_last_commit = is_last_generation and not is_written_twice
+  last_commit =
+    last_commit_of(finds.newest, generations.labeled, hints.generation, take finds.signs)
 
   // Volumes are never deleted, so any that the last commit lacks is a snapshot that an earlier
   // repair set aside.
-  if is_last_commit {
+  if last_commit is :known {
     for remains in finds.volumes.split_off(finds.newest.volume_count) {
       finds.set_aside.leaves.extend(remains.levels[0])
     }
@@ -295,8 +302,7 @@ pub fn scan(file: Image, hints: Hints) -> Survey {
 
   Survey {
     commit: finds.newest,
-    is_last_commit,
-    is_written_twice,
+    last_commit,
     generations,
     has_superblock: finds.has_superblock,
     blocks,
@@ -305,6 +311,15 @@ pub fn scan(file: Image, hints: Hints) -> Survey {
     evidence: finds.evidence,
     volumes: take finds.volumes,
     set_aside: take finds.set_aside,
+  }
+}
+
+// The crew's word outranks a label's, since a disk can drop its last writes.
+fn last_commit_of(newest: Commit, labeled: u32, named: u32?, take signs: Signs) -> LastCommit {
+  match named {
+    some(generation) if generation != newest.generation => :gone(generation)
+    none if labeled != newest.generation => :unlabeled
+    else => if signs.show_two_writes(newest.geometry.volume_size) { :written_twice } else { :known }
   }
 }
 
@@ -414,14 +429,14 @@ pub fn Survey.is_up_to_date(self, volume: Size) -> Bool {
 
   // It has no doubt if the last commit is known, and so is each volume's last change.
   claim every truth: Truth {
-    if @is_last_commit
+    if @knows_last_commit()
         and @fits(truth)
         and every i, remains in @volumes { remains.generation == truth.volumes[i].last_change } {
       result
     }
   }
 
-  @is_last_commit
+  @knows_last_commit()
     and (@volumes[volume].generation == @commit.generation
       or @volumes.sum(remains => Int(remains.generation)) == i128(@commit.clock))
 }
