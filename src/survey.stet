@@ -250,8 +250,24 @@ pub fn scan(file: Image, hints: Hints) -> Survey {
     }
   }
 
+  var device = read_device(file, hints)
+  finds = device.pools.swap_remove(device.choose_pool(hints.pool_at))
+    else panic("the chosen pool has a block")
+  if hints.generation is some(named) { finds.generations.vet(named) }
+  finds.into_survey(device.blocks, device.damaged_blocks)
+}
+
+// All that a file holds. It may have blocks of a pool that it had before.
+type Device {
+  pools: Map<Geometry, Finds>,
+  marked: Geometry?,  // The pool of the block that --pool-at names, or else of block 0.
+  blocks: Int,
+  damaged_blocks: Int,
+}
+
+fn read_device(file: Image, hints: Hints) -> Device {
   var pools = Map<Geometry, Finds>(), blocks = 0, damaged_blocks = 0
-  var chosen: Geometry? = none
+  var marked: Geometry? = none
   file.each_block((number, bytes) => {
     invariant every geometry, finds in pools {
       finds.newest.geometry == geometry
@@ -263,54 +279,61 @@ pub fn scan(file: Image, hints: Hints) -> Survey {
       every remains in finds.volumes { remains.lies_before(blocks) }
     }
 
-    prove number == blocks
     blocks += 1
     if block.decode(number, bytes) is some(found) {
       geometry = found.commit.geometry
-      if number == (hints.pool_at else 0) { chosen = geometry }
+      if number == (hints.pool_at else 0) { marked = geometry }
       pools.get_or_insert(geometry, Finds(geometry, number, hints.generation)).note(number, found)
     } else {
       damaged_blocks += 1
     }
   })
 
-  geometry = chosen else only_pool(pools, hints)
-  var finds = pools.swap_remove(geometry) else panic("the chosen pool has a block")
-  generations = finds.generations
-  if hints.generation is some(named) and named < generations.newest {
-    is_cut = named == generations.newest - 1 and generations.may_end_in_cut()
-    if not is_cut { fail Refusal.generation_too_low(generations.newest) }
+  Device { pools, marked, blocks, damaged_blocks }
+}
+
+// An earlier pool may even have more blocks, so with no superblock to say which is meant, only the
+// crew can choose.
+fn Device.choose_pool(self, pool_at: u32?) -> Geometry {
+  if @marked is some(geometry) { return geometry }
+  if pool_at is some(number) { fail Refusal.no_pool_at(number) }
+  if @pools.size > 1 {
+    fail Refusal.several_pools(@pools.map((_, finds) => finds.candidate))
+  }
+
+  @pools.keys().first() else fail Refusal.no_pool
+}
+
+// Fails if the blocks show that the named generation can't have been the last.
+fn Generations.vet(self, named: u32) {
+  if named < @newest and not (named == @newest - 1 and @may_end_in_cut()) {
+    fail Refusal.generation_too_low(@newest)
   }
 
   // A disk can drop its last writes, so one more commit may have left no trace.
-  if hints.generation is some(named) and named > Int(generations.newest) + 1 {
-    if generations.labeled == generations.newest {
-      fail Refusal.generation_too_high(generations.newest)
-    }
-  }
+  if named > Int(@newest) + 1 and @labeled == @newest { fail Refusal.generation_too_high(@labeled) }
+}
 
-  last_commit =
-    last_commit_of(finds.newest, generations.labeled, hints.generation, take finds.signs)
+fn Finds.into_survey(take self, blocks: Int, damaged_blocks: Int) -> Survey {
+  last_commit = last_commit_of(@newest, @generations.labeled, @named, take @signs)
 
   // Volumes are never deleted, so any that the last commit lacks is a snapshot that an earlier
   // repair set aside.
   if last_commit is :known {
-    for remains in finds.volumes.split_off(finds.newest.volume_count) {
-      finds.set_aside.leaves.extend(remains.levels[0])
-    }
+    @set_aside.add_snapshots(@volumes.split_off(@newest.volume_count))
   }
 
   Survey {
-    commit: finds.newest,
+    commit: @newest,
     last_commit,
-    generations,
-    has_superblock: finds.has_superblock,
+    generations: @generations,
+    has_superblock: @has_superblock,
     blocks,
     damaged_blocks,
-    foreign_blocks: blocks - damaged_blocks - finds.candidate.blocks,
-    evidence: finds.evidence,
-    volumes: take finds.volumes,
-    set_aside: take finds.set_aside,
+    foreign_blocks: blocks - damaged_blocks - @candidate.blocks,
+    evidence: @evidence,
+    volumes: take @volumes,
+    set_aside: take @set_aside,
   }
 }
 
@@ -321,17 +344,6 @@ fn last_commit_of(newest: Commit, labeled: u32, named: u32?, take signs: Signs) 
     none if labeled != newest.generation => :unlabeled
     else => if signs.show_two_writes(newest.geometry.volume_size) { :written_twice } else { :known }
   }
-}
-
-// A device may hold blocks of a pool that it had before. That one may even have more of them, so
-// with no superblock to say which is meant, only the crew can choose.
-fn only_pool(pools: Map<Geometry, Finds>, hints: Hints) -> Geometry {
-  if hints.pool_at is some(number) { fail Refusal.no_pool_at(number) }
-  if pools.size > 1 {
-    fail Refusal.several_pools(pools.map((_, finds) => finds.candidate))
-  }
-
-  pools.keys().first() else fail Refusal.no_pool
 }
 
 fn Finds.note(edit self, number: u32, found: Block) {
@@ -374,6 +386,10 @@ fn SetAside.note(edit self, number: u32, found: Block) {
   if found.body is :leaf(place, _) {
     @leaves.push(Sighting(number, found.commit.generation, place))
   }
+}
+
+fn SetAside.add_snapshots(edit self, snapshots: [Remains]) {
+  for remains in snapshots { @leaves.extend(remains.levels[0]) }
 }
 
 fn note_roots(edit volumes: List<Remains>, roots: [Pointer]) {
