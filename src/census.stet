@@ -6,7 +6,6 @@ import bitset { BitSet }
 import io
 import ./block { Commit, Mapping }
 import ./inspect { Fault }
-import ./recount
 import ./spill { Spill }
 
 // Whether a mapping is in the old metadata, the new or both.
@@ -43,12 +42,13 @@ fn from_record(record: [u8]) -> Reference {
   }
 }
 
-pub type Census { spill: Spill, pool: Commit, window_bits: Int }
+pub type Census { spill: Spill, volume_count: u16 }
 
 pub fn Census.new(pool: Commit, take scratch: io.File) -> Census {
-  window_bits = recount.window_bits(pool.geometry.chunk_count)
-  windows = Int(pool.geometry.chunk_count).ceil_div(1 << window_bits)
-  Census { spill: Spill(scratch, windows, record_size), pool, window_bits }
+  Census {
+    spill: Spill(scratch, pool.geometry.chunk_count, record_size),
+    volume_count: pool.volume_count,
+  }
 }
 
 // Notes what an address maps to in the old metadata, and in the new.
@@ -63,37 +63,34 @@ pub fn Census.note(edit self, volume: u16, address: u32, had: Mapping?, has: Map
 }
 
 fn Census.add(edit self, reference: Reference) {
-  @spill.add(reference.mapping.chunk >> @window_bits, to_record(reference))
+  @spill.add(reference.mapping.chunk, to_record(reference))
 }
 
 // Passes `save_counts` the first chunk and the new reference counts of each window that's mapped,
 // in order. It fails if a chunk had two owners.
 pub fn Census.finish(take self, save_counts: fn(u32, [u16]) fails io.Error) -> Kinship {
-  size = 1 << @window_bits
-  chunk_count = Int(@pool.geometry.chunk_count)
-  var kinship = Kinship { partners: List.filled(@pool.volume_count, BitSet.new()) }
-  var window = Window { owners: List.filled(size, Owner {}), counts: List.filled(size, u16(0)) }
-  for first in 0..chunk_count by size {
-    if @spill.is_empty(first / size) { continue }
-    @count_window(u32(first), edit window, edit kinship)
-    save_counts(window.first, window.counts.first_items(chunk_count - first))
-  }
+  var kinship = Kinship { partners: List.filled(@volume_count, BitSet.new()) }
+  var register = Register(@spill.window_size())
+  @spill.each_window((first, size) => {
+    @count_window(first, edit register, edit kinship)
+    save_counts(register.first, register.counts[..size])
+  })
 
   kinship
 }
 
-fn Census.count_window(self, first: u32, edit window: Window, edit kinship: Kinship) {
-  claim window.first == first
+fn Census.count_window(self, first: u32, edit register: Register, edit kinship: Kinship) {
+  claim register.first == first
 
   // Two volumes become kin exactly if both had a chunk of this window.
-  claim if succeeds { adds_sharers(old kinship, kinship, window.noted) }
+  claim if succeeds { adds_sharers(old kinship, kinship, register.noted) }
 
   spec earlier = kinship
-  window.open(first)
-  @spill.each_record(first >> @window_bits, record => {
-    invariant adds_sharers(earlier, kinship, window.noted)
+  register.open(first)
+  @spill.each_record(first, record => {
+    invariant adds_sharers(earlier, kinship, register.noted)
 
-    window.note(from_record(record), edit kinship)
+    register.note(from_record(record), edit kinship)
   })
 }
 
@@ -129,8 +126,8 @@ spec fn Kinship.has(self, a: Int, b: Int) -> Bool { @partners[a].has(b) or @part
 // birth, which is 0 if there's nobody.
 type Owner { address: u32 = 0, born: u32 = 0, volumes: BitSet = BitSet.new() }
 
-// The chunks from `first` on.
-type Window {
+// The owner and the new count of each chunk in the window that starts at `first`.
+type Register {
   first: u32 = 0,
   owners: List<Owner>,
   counts: List<u16>,
@@ -156,7 +153,11 @@ type Window {
     }
   }
 
-fn Window.open(edit self, first: u32) {
+fn Register.new(size: Size) -> Register {
+  Register { owners: List.filled(size, Owner {}), counts: List.filled(size, u16(0)) }
+}
+
+fn Register.open(edit self, first: u32) {
   claim @first == first and @noted.is_empty()
 
   @noted = proof_only([])
@@ -168,7 +169,7 @@ fn Window.open(edit self, first: u32) {
   }
 }
 
-fn Window.note(edit self, reference: Reference, edit kinship: Kinship) {
+fn Register.note(edit self, reference: Reference, edit kinship: Kinship) {
   require reference.mapping.born != 0
   claim @first == old @first and kinship.partners.size == old kinship.partners.size
   claim if succeeds { @noted == old @noted + [reference] }

@@ -1,14 +1,12 @@
-// The third pass, which reads the leaves, settles rival claims and recounts references.
-//
-// A table of all the chunks wouldn't fit in a little memory. So the claims are spilled to a scratch
-// file by window of chunks, and settled one window at a time.
+// The third pass, which reads the leaves, settles rival claims and recounts references. The claims
+// are spilled to a scratch file, and settled one window of chunks at a time.
 
 import bitset { BitSet }
 import io
 import ./block { Span }
 import ./image { Image }
 import ./plan { Piece }
-import ./spill { Spill }
+import ./spill { Spill, max_window_size }
 import ./survey { Sighting, Survey }
 import ./title { Claim }
 import ./window { Filed, Window }
@@ -28,21 +26,21 @@ pub proof fn tickets_differ(a: Sighting, a_slot: Size, b: Sighting, b_slot: Size
   claim (ticket(a, a_slot) == ticket(b, b_slot)) == (a.block == b.block and a_slot == b_slot)
 }
 
-// A spilled claim is its terms in 12 bytes, and then 8 that hold its ticket, whether it's a
-// witness, and how far its chunk is from the first of its window.
+// A spilled claim is its terms in 12 bytes, and then one number in 8. From the lowest bit up, that
+// has 20 for its chunk's offset in its window, 1 for whether it's a witness, and 40 for its ticket.
 const record_size = 20
-const max_window = 1 << 20
 
 fn to_record(filed: Filed, first: u32) -> [u8; record_size] {
-  require first <= filed.chunk and filed.chunk - first < max_window, filed.ticket < 1 << 40
+  require first <= filed.chunk and filed.chunk - first < max_window_size, filed.ticket < 1 << 40
   claim from_record(result, first) == filed
 
   var record = [u8(0); record_size]
   record.store_le32(0, filed.terms.address)
   record.store_le32(4, filed.terms.born)
   record.store_le32(8, filed.terms.held_until)
-  maker = filed.ticket * 2 + Int(filed.is_witness)
-  record.store_le64(12, u64(maker * max_window + (filed.chunk - first)))
+  ticket_and_witness = filed.ticket * 2 + Int(filed.is_witness)
+  offset = filed.chunk - first
+  record.store_le64(12, u64(ticket_and_witness * max_window_size + offset))
   record
 }
 
@@ -56,17 +54,12 @@ fn from_record(record: [u8], first: u32) -> Filed {
   }
 
   packed = Int(record.load_le64(12))
-  maker = packed / max_window
-  chunk = first + u32(packed % max_window)
-  Filed { chunk, terms, ticket: maker / 2, is_witness: maker % 2 == 1 }
+  ticket_and_witness = packed / max_window_size
+  chunk = first + u32(packed % max_window_size)
+  Filed { chunk, terms, ticket: ticket_and_witness / 2, is_witness: ticket_and_witness % 2 == 1 }
 }
 
-// This balances a window's table against the buckets' pages, so that both grow with the square root
-// of the pool's size.
-pub fn window_bits(chunk_count: u32) -> Int { chunk_count.bit_width() / 2 + 4 }
-
-// A window has `1 << window_bits` chunks.
-pub type Claims { spill: Spill, chunk_count: u32, window_bits: Int }
+pub type Claims { spill: Spill }
 
 // What a repair makes of a leaf's mappings.
 type Role =
@@ -76,15 +69,7 @@ type Role =
 
 // Collects the claims of the planned pieces. `plans` has a list of them for each volume.
 pub fn collect(file: Image, survey: Survey, plans: [List<Piece>], take scratch: io.File) -> Claims {
-  chunk_count = survey.commit.geometry.chunk_count
-  bits = window_bits(chunk_count)
-  windows = Int(chunk_count).ceil_div(1 << bits)
-  var claims = Claims {
-    spill: Spill(scratch, windows, record_size),
-    chunk_count,
-    window_bits: bits,
-  }
-
+  var claims = Claims { spill: Spill(scratch, survey.commit.geometry.chunk_count, record_size) }
   var wholly_used = BitSet.new()
   for pieces in plans {
     for piece in pieces {
@@ -126,8 +111,7 @@ fn Claims.add_leaf(edit self, file: Image, leaf: Sighting, low: u32, high: u32, 
       is_witness: role is :witness,
     }
 
-    bucket = mapping.chunk >> @window_bits
-    @spill.add(bucket, to_record(filed, bucket << @window_bits))
+    @spill.add(mapping.chunk, to_record(filed, @spill.window_start(mapping.chunk)))
   }
 }
 
@@ -148,13 +132,11 @@ fn terms_of(span: Span, born: u32, leaf: Sighting, role: Role) -> Claim {
 // Settles every claim. It passes `save_counts` the first chunk and the reference counts of each
 // window that has any claims, in order.
 pub fn Claims.settle(take self, save_counts: fn(u32, [u16]) fails io.Error) -> Losers {
-  size = 1 << @window_bits
-  var losers = Losers(), chunks = Window(size)
-  for first in 0..Int(@chunk_count) by size {
-    if @spill.is_empty(first / size) { continue }
-    @settle_window(u32(first), edit chunks, edit losers)
-    save_counts(chunks.first, chunks.counts.first_items(@chunk_count - first))
-  }
+  var losers = Losers(), chunks = Window(@spill.window_size())
+  @spill.each_window((first, size) => {
+    @settle_window(first, edit chunks, edit losers)
+    save_counts(chunks.first, chunks.counts[..size])
+  })
 
   losers
 }
@@ -176,11 +158,10 @@ fn Claims.settle_window(self, first: u32, edit chunks: Window, edit losers: Lose
     adds_losers(old losers, losers, chunks.heard, chunks.heard)
   }
 
-  bucket = first >> @window_bits
   spec earlier = losers
   chunks.open(first)
-  @spill.each_record(bucket, record => chunks.hear(from_record(record, first)))
-  @spill.each_record(bucket, record => {
+  @spill.each_record(first, record => chunks.hear(from_record(record, first)))
+  @spill.each_record(first, record => {
     invariant if every each in chunks.judged { chunks.heard.has(each) } {
       adds_losers(earlier, losers, chunks.judged, chunks.heard)
     }

@@ -115,7 +115,7 @@ test "a spilled claim reads back" (
 ) {
   leaf_sighting = Sighting { block: leaf_block, generation: 1, low: 0, high: 1 }
   filed = Filed { chunk, terms, ticket: ticket(leaf_sighting, slot), is_witness }
-  bits = window_bits(u32.max_value())
+  bits = spill.window_bits(u32.max_value())
   first = (chunk >> bits) << bits
   expect from_record(to_record(filed, first), first) == filed
 }

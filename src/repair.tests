@@ -376,7 +376,7 @@ test "a pool of several windows agrees with the model, in its doubts and its los
   found = run_drill(drill, :wide).flat_map(volume => volume)
   doubted = found.filter(verdict => verdict.status is :doubtful)
   chunks = doubted.filter_map(verdict => verdict.mapping?.chunk)
-  expect Set.of(chunks.map(chunk => chunk >> recount.window_bits(Scale.wide.chunks))).size >= 3
+  expect Set.of(chunks.map(chunk => chunk >> spill.window_bits(Scale.wide.chunks))).size >= 3
   expect found.any(verdict => verdict.cause == "rival-claim")
 }
 
