@@ -26,6 +26,10 @@
 //   branch      12 bytes  block, generation and lowest address of a child
 //   leaf        16 bytes  address, chunk, generation of the chunk's birth and status. If the birth is
 //                         0 there's no chunk, and that field is a number of addresses instead
+//
+// `repair` and `resolve` pad new metadata to the length of the pool that it came from. The padding
+// is blocks of counts that have no items, with labels in their usual places. They're of the new
+// generation, and lie outside the run of counts that the superblock names.
 
 import crc
 
@@ -60,7 +64,7 @@ pub data Mapping { chunk: u32, born: u32 }
 pub type Status = recovered | empty | doubtful | lost
 
 // The addresses `start..end` of a volume. A span with a mapping has just one address. A leaf leaves
-// out its empty spans, and only a repair writes doubtful or lost ones.
+// out its empty spans, and only `repair` and `resolve` write doubtful or lost ones.
 pub data Span { start: u32, end: u32, status: Status, mapping: Mapping? }
 
 // The reference counts are in the blocks `counts_from..counts_to`, which the header keeps as its
@@ -214,7 +218,7 @@ pub spec fn are_in_order(spans: [Span]) -> Bool {
 }
 
 // A mapping has one address, and a chunk of the pool that was allocated no later than its leaf was
-// written. A span without one marks what an earlier repair doubted or lost.
+// written. A span without one marks what's doubtful or lost.
 pub spec fn is_valid_span(commit: Commit, span: Span) -> Bool {
   mapping = span.mapping else return span.start < span.end and span.status is :doubtful | :lost
   span.end == span.start + 1

@@ -1,5 +1,5 @@
-// Reads a pool as its driver would, from the superblock down. It shares only the format with the
-// repair, so it can judge what a repair wrote.
+// Reads a pool as its driver would, from the superblock down, and fails at the first fault. It's
+// all of `check` and `show`, and `resolve` reads its pool through it too.
 
 import io
 import ./block { Block, Child, Commit, Mapping, Place, Pointer, Span, Superblock }

@@ -65,11 +65,6 @@ pub proof fn settles(claims: [Claim], claimant: Claim) {
   summarizes(claims)
 }
 
-// No chunk has two owners.
-pub proof fn has_one_owner(title: Title, a: Claim, b: Claim) {
-  claim if title.honors(a) and title.honors(b) { is_shared(a, b) }
-}
-
 proof fn summarizes(claims: [Claim]) {
   spec title = title_of(claims)
   claim every each in claims { each.born <= title.born }

@@ -3,8 +3,8 @@
 
 import ./title { Claim, Title }
 
-// A claim to a chunk. The ticket says which mapping made it. A witness is a mapping in a stale
-// leaf, which isn't restored, but shows who had the chunk.
+// A claim to a chunk. The ticket says which mapping made it. A witness isn't restored, since its
+// leaf is stale or set aside, but it shows who had the chunk.
 pub data Filed { chunk: u32, terms: Claim, ticket: Size, is_witness: Bool }
 
 pub type Window {
