@@ -1,3 +1,5 @@
+import ./fixtures { mapped, unmapped }
+
 const commit = Commit {
   geometry: Geometry { id: 7, chunk_count: 100, volume_size: 50 },
   generation: 9,
@@ -7,12 +9,6 @@ const commit = Commit {
 
 const leaf_place = Place { volume: 1, level: 0, low: 10, high: 30, tally: 400 }
 const branch_place = Place { ..leaf_place, level: 1 }
-
-fn mapped(address: u32, chunk: u32, born: u32) -> Span {
-  Span { start: address, end: address + 1, status: :recovered, mapping: Mapping { chunk, born } }
-}
-
-fn gap(start: u32, end: u32, status: Status) -> Span { Span { start, end, status, mapping: none } }
 
 fn child(low: u32, generation: u32) -> Child {
   Child { pointer: Pointer { block: 5, generation }, low }
@@ -29,7 +25,12 @@ fn samples() -> List<(u32, Body)> {
     (3, :branch(branch_place, [child(10, 9), child(29, 1)])),
     (
       5,
-      :leaf(leaf_place, [mapped(10, 99, 9), doubted, gap(12, 20, :doubtful), gap(25, 30, :lost)]),
+      :leaf(leaf_place, [
+        mapped(10, 99, 9),
+        doubted,
+        unmapped(12, 20, :doubtful),
+        unmapped(25, 30, :lost),
+      ]),
     ),
   ]
 }
@@ -86,7 +87,7 @@ test "nor a generation from the future, a wrong level or a status that doesn't f
   expect not is_accepted(:branch(branch_place, [child(10, 10)]))
   expect not is_accepted(:leaf(branch_place, []))
   expect not is_accepted(:branch(leaf_place, [child(10, 1)]))
-  expect not is_accepted(:leaf(leaf_place, [gap(12, 14, :recovered)]))
+  expect not is_accepted(:leaf(leaf_place, [unmapped(12, 14, :recovered)]))
   expect not is_accepted(:leaf(leaf_place, [Span { ..mapped(12, 1, 1), status: :lost }]))
 }
 

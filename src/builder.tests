@@ -1,7 +1,7 @@
 import io
 import system { FakeDisk }
-import ./block { Geometry, Status }
-import ./fixtures { mapped }
+import ./block { Geometry }
+import ./fixtures { mapped, unmapped }
 import ./image { Head }
 import ./inspect
 
@@ -23,8 +23,6 @@ fn round_trip(spans: [Span]) -> List<Span> {
   found
 }
 
-fn gap(start: u32, end: u32, status: Status) -> Span { Span { start, end, status, mapping: none } }
-
 test "a tree reads back, on either side of a full leaf and a full branch" {
   for count in [0, 1, 252, 253, 252 * 252, 252 * 252 + 1] {
     spans = List.filled_by(count, i => mapped(u32(3 * i + 1), u32(i), 2))
@@ -34,11 +32,12 @@ test "a tree reads back, on either side of a full leaf and a full branch" {
 
 test "empty spans are left out, and like gaps that touch are joined" {
   spans = [
-    gap(0, 2, :lost),
-    gap(2, 3, :lost),
-    gap(3, 4, :doubtful),
-    gap(4, 6, :empty),
-    gap(6, 7, :doubtful),
+    unmapped(0, 2, :lost),
+    unmapped(2, 3, :lost),
+    unmapped(3, 4, :doubtful),
+    unmapped(4, 6, :empty),
+    unmapped(6, 7, :doubtful),
   ]
-  expect round_trip(spans) == [gap(0, 3, :lost), gap(3, 4, :doubtful), gap(6, 7, :doubtful)]
+  expect round_trip(spans)
+    == [unmapped(0, 3, :lost), unmapped(3, 4, :doubtful), unmapped(6, 7, :doubtful)]
 }

@@ -1,6 +1,5 @@
 import system { FakeDisk }
-import ./block { Status }
-import ./fixtures { lay_out, leaf, mapped }
+import ./fixtures { lay_out, leaf, mapped, unmapped }
 import ./plan { Standing }
 import ./survey { Sighting }
 
@@ -9,7 +8,7 @@ with Fs, Disk, FileInfo, FileControl = FakeDisk.new()
 // Describes the findings for the addresses 4..20 of a leaf that covers 0..30.
 fn findings(standing: Standing?) -> List<Text> {
   marked = Span { ..mapped(8, 3, 1), status: :doubtful }
-  gone = Span { start: 15, end: 25, status: Status.lost, mapping: none }
+  gone = unmapped(15, 25, :lost)
   file = lay_out([
     (2, leaf(6, 0, 30, [mapped(3, 1, 1), mapped(7, 2, 1), marked, gone, mapped(29, 4, 1)])),
   ])

@@ -1,5 +1,6 @@
 import system { FakeDisk }
 import ./block { Geometry }
+import ./fixtures { mapped, unmapped }
 import ./image { Head }
 import ./simulation { Workload }
 
@@ -10,10 +11,6 @@ const commit = Commit {
   generation: 2,
   volume_count: 2,
   clock: 4,
-}
-
-fn mapped(address: u32, chunk: u32, born: u32) -> Span {
-  Span { start: address, end: address + 1, status: :recovered, mapping: Mapping { chunk, born } }
 }
 
 // Two volumes of one leaf each, which are at blocks 2 and 3.
@@ -64,8 +61,8 @@ test "show joins the addresses that map to consecutive chunks" {
   first = [mapped(0, 4, 1), mapped(1, 5, 1), mapped(2, 6, 2), mapped(4, 7, 2)]
   second = [
     Span { ..mapped(0, 4, 1), status: :doubtful },
-    Span { start: 1, end: 3, status: :doubtful, mapping: none },
-    Span { start: 3, end: 10, status: :lost, mapping: none },
+    unmapped(1, 3, :doubtful),
+    unmapped(3, 10, :lost),
   ]
   var shown = List<u8>()
   pool_of(first, second, []).show(bytes => shown.extend(bytes))
@@ -82,14 +79,13 @@ test "show joins the addresses that map to consecutive chunks" {
 }
 
 test "a cursor gives the rest of the span or the gap that an address is in" {
-  lost = Span { start: 3, end: 8, status: :lost, mapping: none }
-  gap = Span { ..lost, status: :empty }
+  lost = unmapped(3, 8, :lost)
   pool = pool_of([], [mapped(2, 4, 1), lost], [])
   var cursor = Cursor(1)
-  expect pool.span_from(edit cursor, 0) == Span { ..gap, start: 0, end: 2 }
+  expect pool.span_from(edit cursor, 0) == unmapped(0, 2, :empty)
   expect pool.span_from(edit cursor, 2) == mapped(2, 4, 1)
   expect pool.span_from(edit cursor, 5) == Span { ..lost, start: 5 }
-  expect pool.span_from(edit cursor, 8) == Span { ..gap, start: 8, end: 10 }
+  expect pool.span_from(edit cursor, 8) == unmapped(8, 10, :empty)
 }
 
 // A volume of 256 addresses, whose tree has several levels.
