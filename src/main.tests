@@ -26,13 +26,27 @@ fn has_metadata(folder: Str) -> CommandResult {
   refusal("\"{folder}/metadata\": it already exists, so choose another folder, or add --replace")
 }
 
+fn contents_of(path: Str) -> List<u8> { read_file_bytes(path) else panic("no {path}") }
+
+const result_names: List<Text> = ["losses.txt", "metadata", "ranges.txt"]
+
+// Each file in a folder, even a hidden one, with its contents. `only_result` leaves out all but a
+// result's three, since a run that's killed may leave temporary files.
+fn files_in(folder: Str, only_result: Bool = false) -> Map<Text, List<u8>> {
+  main_host().edit_disk((edit disk) => Map.of_pairs(disk.files.filter_map((path, bytes) => {
+    name = try path.strip_prefix("{folder}/")
+    if only_result and not result_names.has(name) { return none }
+    (copy name, copy bytes)
+  })))
+}
+
 test "generate makes the same pool from the same seed" with scenarios {
   with_tool(() => {
     expect succeed("generate -o a {small_pool}") == "Made a pool of 4 volumes, at generation 6.\n"
     _ = succeed("generate -o b {small_pool}")
     _ = succeed("generate -o c {small_pool} --seed 2")
-    expect read_file_bytes("a") == read_file_bytes("b")
-    expect read_file_bytes("a") != read_file_bytes("c")
+    expect contents_of("a") == contents_of("b")
+    expect contents_of("a") != contents_of("c")
   })
 }
 
@@ -47,7 +61,7 @@ test "generate refuses a file that exists, and a pool that can't be" with scenar
   with_tool(() => {
     write_file("a", "precious")
     expect run_command("generate -o a {small_pool}") == refusal(`"a": it already exists`)
-    expect read_file_bytes("a") == "precious".bytes
+    expect contents_of("a") == "precious".bytes
     for options in ["--volumes 504", "--volumes 0", "--size 0", "--fanout 1", "--fill 101"] {
       expect run_command("generate -o b {options}").exit_code == 2
     }
@@ -82,8 +96,8 @@ test "a damaged pool is told apart from a missing one" with scenarios {
 
 // The numbers of the blocks in which two files of the same size differ.
 fn differing_blocks(first: Str, second: Str) -> List<Int> {
-  a = read_file_bytes(first) else panic("no {first}")
-  b = read_file_bytes(second) else panic("no {second}")
+  a = contents_of(first)
+  b = contents_of(second)
   expect a.size == b.size
   numbers = List.filled_by(a.size / 4096, i => i)
   numbers.filter(i => a[i * 4096..(i + 1) * 4096] != b[i * 4096..(i + 1) * 4096])
@@ -297,8 +311,8 @@ test "a commit that has a label can't be set aside, and nor can two commits" wit
 test "new metadata that's copied over the old outranks an unfinished snapshot" with scenarios {
   with_cut_pool(() => {
     _ = succeed("repair cut -o fixed --generation 5")
-    cut = read_file_bytes("cut") else panic("it was just made")
-    fixed = read_file_bytes("fixed/metadata") else panic("it was just made")
+    cut = contents_of("cut")
+    fixed = contents_of("fixed/metadata")
     copied = each(fixed.size, 6 * 4096)  // With its padding, and without.
     write_file("device", concat([fixed[..copied], cut[copied..]]))
     ran = run_command("repair device -o again")
@@ -310,7 +324,7 @@ test "new metadata that's copied over the old outranks an unfinished snapshot" w
 test "both reports warn of a snapshot whose commit left no trace" with scenarios {
   with_cut_pool(() => {
     // A block has its generation at byte 32.
-    pool = read_file_bytes("pool") else panic("it was just made")
+    pool = contents_of("pool")
     numbers = List.filled_by(pool.size / 4096, i => i).filter(i => pool.le32(i * 4096 + 32) == 6)
     _ = succeed("damage pool -o gone {numbers.map(number => "--block {number}").join(" ")}")
     expect run_command("repair gone -o out").exit_code == 1
@@ -326,18 +340,18 @@ test "both reports warn of a snapshot whose commit left no trace" with scenarios
 
 test "repair won't write where the original is, or over an earlier repair" with scenarios {
   with_damaged_twins("", () => {
-    original = read_file_bytes("bad") else panic("it was just made")
-    for name in ["metadata", "losses.txt", "ranges.txt"] {
+    original = contents_of("bad")
+    for name in result_names {
       write_file("here/{name}", original)
       expect run_command("repair here/{name} -o here")
         == refusal("the damaged pool is inside --out, so choose another folder")
-      expect read_file_bytes("here/{name}") == original
+      expect contents_of("here/{name}") == original
     }
 
     expect run_command("repair bad -o bad").exit_code == 2
     _ = succeed("repair bad -o out")
     expect run_command("repair bad -o out") == has_metadata("out")
-    expect read_file_bytes("bad") == original
+    expect contents_of("bad") == original
   })
 }
 
@@ -347,8 +361,8 @@ test "a file with no valid block is refused, and so is one with two pools" with 
     expect run_command("repair junk -o out") == refusal("no block of a pool survives")
 
     _ = succeed("generate -o other {small_pool} --seed 2")
-    ours = read_file_bytes("bad") else panic("it was just made")
-    theirs = read_file_bytes("other") else panic("it was just made")
+    ours = contents_of("bad")
+    theirs = contents_of("other")
     write_file("mixed", concat([ours, theirs[ours.size..ours.size + 2 * 4096]]))
     expect run_command("repair mixed -o out") == refusal(
       "there are blocks of several pools, so choose one: --pool-at 1 has 5, --pool-at 6 has 2"
@@ -361,8 +375,8 @@ test "a pool that was made over another from the same seed is repaired as itself
   with_tool(() => {
     _ = succeed("generate -o earlier {small_pool}")
     _ = succeed("generate -o ours --size 100 --chunks 400 --generations 2 --fill 10")
-    earlier = read_file_bytes("earlier") else panic("it was just made")
-    ours = read_file_bytes("ours") else panic("it was just made")
+    earlier = contents_of("earlier")
+    ours = contents_of("ours")
     write_file("device", concat([ours, earlier[ours.size..]]))
     expect run_command("repair device -o out").stdout.contains("last commit was generation 2.")
     expect succeed("show out/metadata") == succeed("show ours")
@@ -475,10 +489,6 @@ test "a volume lends what it had, though the same run drops it" with scenarios {
   })
 }
 
-fn has_no_output(folder: Str) -> Bool {
-  ["metadata", "losses.txt", "ranges.txt"].all(name => read_file_bytes("{folder}/{name}") is none)
-}
-
 test "a line that borrows from a stranger or overlaps another is refused" with scenarios {
   with_repaired_pool(() => {
     write_file("stranger.txt", "0 0 49 accept\n2 0 23 borrow 0\n")
@@ -487,7 +497,7 @@ test "a line that borrows from a stranger or overlaps another is refused" with s
     write_file("overlap.txt", "1 0 28 accept\n\n1 28 46 drop\n1 47 60 accept\n")
     expect run_command("resolve fixed/metadata overlap.txt -o overlap")
       == refusal("line 3: it overlaps an earlier line (number 1) for the same volume")
-    expect has_no_output("stranger") and has_no_output("overlap")
+    expect files_in("stranger").is_empty() and files_in("overlap").is_empty()
   })
 }
 
@@ -501,7 +511,7 @@ test "resolve sends a damaged pool to be repaired" with scenarios {
     write_file("decisions", each("", "nonsense"))
     expect run_command("resolve bad decisions -o out")
       == refusal("the pool has a fault, so repair it first: {fault}")
-    expect has_no_output("out")
+    expect files_in("out").is_empty()
   })
 }
 
@@ -520,7 +530,7 @@ test "no decisions change nothing but the generation, and the counts are made af
 
 test "resolve won't write where an input is, or over earlier metadata" with scenarios {
   with_damaged_twins("--keep-superblock", () => {
-    pool = read_file_bytes("a") else panic("it was just made")
+    pool = contents_of("a")
     write_file("first/ranges.txt", pool)
     write_file("second/losses.txt", "0 0 9 drop")
     inside = refusal("POOL or DECISIONS is inside --out, so choose another folder")
@@ -529,7 +539,7 @@ test "resolve won't write where an input is, or over earlier metadata" with scen
     _ = succeed("resolve first/ranges.txt second/losses.txt -o out")
     expect run_command("resolve a second/losses.txt -o out") == has_metadata("out")
     expect run_command("resolve a absent -o other") == refusal(`"absent": no such file or folder`)
-    expect read_file_bytes("first/ranges.txt") == pool
+    expect contents_of("first/ranges.txt") == pool
     expect read_file("second/losses.txt") == "0 0 9 drop"
   })
 }
@@ -539,7 +549,7 @@ test "a write to either input stops resolve, until it has read all that it needs
   name = each("a", "decisions")
   with_damaged_twins("", () => {
     write_file("decisions", "0 0 9 drop\n")
-    contents = read_file_bytes(name) else panic("it was just made")
+    contents = contents_of(name)
     var exit_codes = List<Int>()
     for operation in 1..=200 {
       write_file(name, contents)
@@ -553,7 +563,7 @@ test "a write to either input stops resolve, until it has read all that it needs
       if write is none { break }
       exit_codes.push(ran.exit_code)
       if ran.exit_code != 0 {
-        expect ran.stderr.contains("changed") and has_no_output("out{operation}")
+        expect ran.stderr.contains("changed") and files_in("out{operation}").is_empty()
       }
     }
 
@@ -580,14 +590,6 @@ test "resolve takes turns with another command that has the same folder" with sc
     write_file("drop", "1 0 9 drop")
     check_concurrent("resolve fixed/metadata drop -o out", other)
   })
-}
-
-// Each file in a folder, even a hidden one, with its contents.
-fn files_in(folder: Str) -> Map<Text, List<u8>> {
-  main_host().edit_disk((edit disk) => Map.of_pairs(disk.files.filter_map((path, bytes) => {
-    name = try path.strip_prefix("{folder}/")
-    (copy name, copy bytes)
-  })))
 }
 
 test "the crew tries again in the same folder" with scenarios {
@@ -626,7 +628,7 @@ test "the crew tries again in the same folder" with scenarios {
     expect run_command("resolve fresh/metadata second.txt -o try --replace")
       == CommandResult { exit_code: 1, stdout: second }
     result = files_in("try")
-    expect result.keys().sorted() == ["losses.txt", "metadata", "ranges.txt"]
+    expect result.keys().sorted() == result_names
     expect read_file("try/losses.txt") is some(losses)
       and losses.ends_with("\n2 29 39 doubtful borrowed:1\n2 40 46 lost earlier-repair\n")
 
@@ -648,10 +650,10 @@ test "--replace gives what a new folder would, whichever of the three were there
 
     // The old files are longer than the new, and are another pool's, of a later generation.
     _ = succeed("generate -o other {small_pool}")
-    old_bytes = read_file_bytes("other") else panic("it was just made")
+    old_bytes = contents_of("other")
     for present in 0..8 {
       write_file("out{present}/notes.txt", "the crew's own")
-      for bit, name in ["metadata", "losses.txt", "ranges.txt"] {
+      for bit, name in result_names {
         if (present >> bit) % 2 == 1 { write_file("out{present}/{name}", old_bytes) }
       }
 
@@ -701,10 +703,6 @@ test "only repair and resolve have --replace" with scenarios {
   })
 }
 
-fn result_in(folder: Str) -> List<List<u8>?> {
-  ["metadata", "losses.txt", "ranges.txt"].map(name => read_file_bytes("{folder}/{name}"))
-}
-
 // "out" has a repair that lost a volume. Each command's result differs from it in all three files.
 fn with_old_result(scene: fn()) {
   with_damaged_twins("--block 3", () => {
@@ -723,12 +721,12 @@ test "whatever fails during --replace, no metadata is left with another run's re
     _ = succeed("{command} -o fresh")
     ran = simulate(() => run_command("{command} -o out --replace"))
     if ran.exit_code == 0 { power_loss() }
-    left = result_in("out")
-    expect left == result_in("fresh")
-      or (ran.exit_code != 0 and (left == result_in("fixed") or left[0] is none))
+    left = files_in("out", only_result: true)
+    expect left == files_in("fresh")
+      or (ran.exit_code != 0 and (left == files_in("fixed") or not left.has("metadata")))
 
     _ = succeed("{command} -o out --replace")
-    expect result_in("out") == result_in("fresh")
+    expect files_in("out", only_result: true) == files_in("fresh")
   })
 }
 
@@ -755,8 +753,6 @@ test "--replace takes turns with another command that has the same folder" with 
   other = each("resolve fixed/metadata drop -o out --replace", "repair bad -o out")
   with_old_result(() => check_concurrent("repair a -o out --replace", other))
 }
-
-fn contents_of(path: Str) -> List<u8> { read_file_bytes(path) else panic("no {path}") }
 
 // Does what `dd conv=notrunc` does.
 fn copy_over(source: Str, target: Str) {
