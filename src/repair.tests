@@ -29,6 +29,23 @@ data Drill {
   advice: Advice,
 }
 
+// A long history that has lost its superblock, its roots and many other blocks.
+const usual = Drill {
+  seed: 1,
+  generations: 14,
+  fanout: 12,
+  loss: :heavy,
+  spares_roots: false,
+  spares_superblock: false,
+  accident: :nothing,
+  advice: :nothing,
+}
+
+// The same pool, with nothing damaged.
+fn Drill.unharmed(self) -> Drill {
+  Drill { ..self, loss: :nothing, spares_roots: true, spares_superblock: true, accident: :nothing }
+}
+
 // How much a commit had written when the power failed. The disk may have taken it in any order.
 table Cut | percent: Int {
   early   | 10
@@ -261,15 +278,13 @@ test "wherever a commit was cut short, naming the one before is as right as any 
 }
 
 test "a cut alone makes nothing doubtful or lost" (drill: Drill, cut: Cut) {
-  unharmed = Drill {
-    ..drill,
-    loss: :nothing,
-    spares_roots: true,
-    accident: :nothing,
+  only_cut = Drill {
+    ..drill.unharmed(),
+    spares_superblock: drill.spares_superblock,
     advice: :last_commit,
   }
 
-  found = run_drill(unharmed, cut: cut)
+  found = run_drill(only_cut, cut: cut)
   expect found.size >= 2
   expect found.all(volume => volume.all(verdict => verdict.status is :recovered | :empty))
 }
@@ -279,11 +294,9 @@ test "a long history that ends in a cut meets each accident" {
   accident = each(Accident.all)
   cut = each(Cut.all)
   drill = Drill {
+    ..usual,
     seed: 3 * Int(accident) + Int(cut),
-    generations: 14,
     fanout: 5,
-    loss: :heavy,
-    spares_roots: false,
     spares_superblock: cut is :midway,
     accident,
     advice: :last_commit,
@@ -298,16 +311,8 @@ test "long histories come to every status" {
   var seen = Set<Status>()
   for seed in 0..24 {
     loss = Loss.all[1 + seed % 3]
-    found = run_drill(Drill {
-      seed,
-      generations: 14,
-      fanout: 3 + seed % 5,
-      loss,
-      spares_roots: seed % 2 == 0,
-      spares_superblock: false,
-      accident: :nothing,
-      advice: :nothing,
-    })
+    found =
+      run_drill(Drill { ..usual, seed, fanout: 3 + seed % 5, loss, spares_roots: seed % 2 == 0 })
 
     for volume in found { seen.extend(volume.map(verdict => verdict.status)) }
   }
@@ -321,14 +326,10 @@ test "with the roots and a few leaves gone, only what has to be doubtful is" {
   var causes = Set<Text>(), partly_certain = 0
   for seed in 0..48 {
     found = run_drill(Drill {
+      ..usual,
       seed,
-      generations: 14,
       fanout: 3 + seed % 4,
       loss: if seed < 24 { :light } else { :heavy },
-      spares_roots: false,
-      spares_superblock: false,
-      accident: :nothing,
-      advice: :nothing,
     })
 
     for volume in found {
@@ -348,11 +349,10 @@ test "a long history meets each accident, with and without the superblock and --
   advice = each(Advice.all)
   spares_superblock = each(false, true)
   _ = run_drill(Drill {
+    ..usual,
     seed: 6 * Int(accident) + 2 * Int(advice) + Int(spares_superblock),
-    generations: 14,
     fanout: 5,
     loss: :light,
-    spares_roots: false,
     spares_superblock,
     accident,
     advice,
@@ -362,16 +362,7 @@ test "a long history meets each accident, with and without the superblock and --
 test "a pool of several windows agrees with the model, in its doubts and its lost rival claims" {
   set_time_limit(120s)
   seed = each(0..6)
-  drill = Drill {
-    seed,
-    generations: 14,
-    fanout: 12,
-    loss: :heavy,
-    spares_roots: false,
-    spares_superblock: false,
-    accident: if seed < 4 { :nothing } else { :last_nodes },
-    advice: :nothing,
-  }
+  drill = Drill { ..usual, seed, accident: if seed < 4 { :nothing } else { :last_nodes } }
 
   found = run_drill(drill, :wide).flat_map(volume => volume)
   doubted = found.filter(verdict => verdict.status is :doubtful)
@@ -382,16 +373,7 @@ test "a pool of several windows agrees with the model, in its doubts and its los
 
 test "after its scan, a repair reads the branches once and the leaves twice, or less" {
   set_time_limit(120s)
-  drill = Drill {
-    seed: 1,
-    generations: 14,
-    fanout: 12,
-    loss: each(Loss.all),
-    spares_roots: false,
-    spares_superblock: false,
-    accident: :nothing,
-    advice: :nothing,
-  }
+  drill = Drill { ..usual, loss: each(Loss.all) }
 
   _ = simulate_pool(drill, :wide)
   survivors = inflict(drill, whole_blocks())
@@ -458,16 +440,7 @@ test "new metadata outranks every old block, even of a commit that was cut short
 fn copy_over_pool(metadata: [u8]) { io.open_to_write("pool").write_at(0, metadata) }
 
 test "a resolved pool that's copied over an unfinished commit has none of its mappings" {
-  drill = Drill {
-    seed: 1,
-    generations: 7,
-    fanout: 5,
-    loss: :nothing,
-    spares_roots: true,
-    spares_superblock: true,
-    accident: :nothing,
-    advice: :nothing,
-  }
+  drill = Drill { ..usual, generations: 7, fanout: 5 }.unharmed()
 
   _ = simulate_pool(drill, cut: :late)
   var survivors = Map<u32, Block>()
@@ -544,30 +517,13 @@ test "whatever a pool held, each result that's copied over it is all that a repa
   attempts: [Attempt; 2],
 ) {
   set_time_limit(120s)
-  unharmed = Drill {
-    ..drill,
-    loss: :nothing,
-    spares_roots: true,
-    spares_superblock: true,
-    accident: :nothing,
-  }
-
-  run_attempts(if is_harmed { drill } else { unharmed }, :small, cut, attempts)
+  run_attempts(if is_harmed { drill } else { drill.unharmed() }, :small, cut, attempts)
 }
 
 // Only in a wide pool do two tries differ in their number of nodes.
 test "whatever an earlier try held, the last one is all that a repair believes" {
   set_time_limit(120s)
-  drill = Drill {
-    seed: each(0..4),
-    generations: 8,
-    fanout: 12,
-    loss: :heavy,
-    spares_roots: false,
-    spares_superblock: false,
-    accident: :nothing,
-    advice: :last_commit,
-  }
+  drill = Drill { ..usual, seed: each(0..4), generations: 8, advice: :last_commit }
 
   run_attempts(drill, :wide, none, [:accept, :drop, :repaired])
 }
