@@ -1,10 +1,10 @@
 // These tests run the real main on a simulated machine.
 
+import sim
 import server/scenarios {
   CommandResult, check_all_or_nothing, check_concurrent, main_host, power_loss, read_file,
   read_file_bytes, run_command, write_file,
 }
-import sim
 import ./block { Body, Commit, Geometry, Place, Pointer, Superblock }
 import ./commands {
   contents_of, files_in, refusal, result_names, small_pool, succeed, with_cut_pool,
@@ -179,91 +179,6 @@ test "a full pool that keeps its superblock and loses a root is checked, repaire
   })
 }
 
-test "with no label left, everything is doubtful until the crew gives the generation"
-    with scenarios {
-  with_damaged_twins("--block 1 --block 4", () => {
-    ran = run_command("repair bad -o first")
-    expect ran.exit_code == 1 and ran.stdout.contains("repair again with --generation 1.")
-    expect succeed("show first/metadata").ends_with("0 0 9 doubtful 0 1\n1 0 9 doubtful 0 1\n")
-    _ = succeed("repair bad -o second --generation 1")
-    expect run_command("repair bad -o third --generation 7").stdout.contains("is generation 8")
-    expect run_command("repair bad -o fourth --generation 0")
-      == refusal("--generation is too low, since a block has generation 1")
-    expect run_command("repair bad -o fourth --generation 4294967295")
-      == refusal("the pool has used up its generation numbers")
-  })
-}
-
-test "with no --generation, nothing is set aside, and the summary offers both choices"
-    with scenarios {
-  with_cut_pool(() => {
-    stdout = """
-      Scanned 40 blocks: 7 damaged. The superblock is gone.
-      Generation 6 is the newest that survives, but it may not have been the last.
-      So no range is certain, and a later snapshot would be missing altogether.
-      If the host's logs show that it was the last, repair again with --generation 6.
-      If they show that it never finished, repair again with --generation 5.
-
-      volume  recovered  empty  doubtful  lost
-           0          0      0        60     0
-           1          0      0        60     0
-           2          0      0        60     0
-
-      The new metadata is generation 7, and uses 75 of 120 chunks.
-      Addresses that remain uncertain: 180 doubtful and 0 lost. See losses.txt.
-
-      """
-    expect run_command("repair cut -o plain") == CommandResult { exit_code: 1, stdout }
-  })
-}
-
-test "naming the commit before an unfinished one recovers it in full" with scenarios {
-  with_cut_pool(() => {
-    expect succeed("repair cut -o fixed --generation 5") == """
-      Scanned 40 blocks: 7 damaged. The superblock is gone.
-      Set aside 11 blocks of the unfinished generation 6.
-      The pool's last commit was generation 5.
-
-      volume  recovered  empty  doubtful  lost
-           0         47     13         0     0
-           1         26     34         0     0
-
-      The new metadata is generation 7, and uses 73 of 120 chunks.
-      Nothing is doubtful or lost.
-
-      """
-  })
-}
-
-test "damage to the commit before an unfinished one is judged as usual" with scenarios {
-  with_cut_pool(() => {
-    expect succeed("damage cut -o worse --block 30") == "Destroyed 2 of 40 blocks.\n"
-    stdout = """
-      Scanned 40 blocks: 8 damaged. The superblock is gone.
-      Set aside 11 blocks of the unfinished generation 6.
-      The pool's last commit was generation 5.
-
-      volume  recovered  empty  doubtful  lost
-           0         47     13         0     0
-           1         10     17        30     3
-
-      The new metadata is generation 7, and uses 73 of 120 chunks.
-      Addresses that remain uncertain: 30 doubtful and 3 lost. See losses.txt.
-
-      """
-    expect run_command("repair worse -o partly --generation 5")
-      == CommandResult { exit_code: 1, stdout }
-  })
-}
-
-test "a commit that has a label can't be set aside, and nor can two commits" with scenarios {
-  with_cut_pool(() => {
-    too_low = refusal("--generation is too low, since a block has generation 6")
-    expect run_command("repair pool -o labelled --generation 5") == too_low
-    expect run_command("repair cut -o early --generation 4") == too_low
-  })
-}
-
 test "new metadata that's copied over the old outranks an unfinished snapshot" with scenarios {
   with_cut_pool(() => {
     _ = succeed("repair cut -o fixed --generation 5")
@@ -274,23 +189,6 @@ test "new metadata that's copied over the old outranks an unfinished snapshot" w
     ran = run_command("repair device -o again")
     expect read_file("again/ranges.txt") == read_file("fixed/ranges.txt")
     expect ran.exit_code == 0
-  })
-}
-
-test "both reports warn of a snapshot whose commit left no trace" with scenarios {
-  with_cut_pool(() => {
-    // A block has its generation at byte 32.
-    pool = contents_of("pool")
-    numbers = List.filled_by(pool.size / 4096, i => i).filter(i => pool.le32(i * 4096 + 32) == 6)
-    _ = succeed("damage pool -o gone {numbers.map(number => "--block {number}").join(" ")}")
-    expect run_command("repair gone -o out").exit_code == 1
-
-    for name in ["losses.txt", "ranges.txt"] {
-      lines = (read_file("out/{name}") else panic("no {name}")).lines()
-      expect not lines.any(line => line.starts_with("2 "))
-      expect lines[0] == "# volume first last status cause"
-      expect lines[1] == "# no range is certain, and a later snapshot may be missing"
-    }
   })
 }
 
@@ -759,66 +657,5 @@ test "a root's only child is no sign of a second write" with scenarios {
     root = pool[Int(pool[64]) * 4096..]
     expect root[13] == 1 and root[14] == 1 and root.le32(32) == 6
     expect succeed("repair pool -o out").contains("The pool's last commit was generation 6.")
-  })
-}
-
-// "fixed" has the repair of "bad", whose labels are blocks 1, 4 and 16, and say generation 6.
-fn with_labeled_pool(scene: fn()) {
-  with_tool(() => {
-    workload = "--seed 77 --volumes 2 --snapshots 1 --size 60 --chunks 150 --generations 6"
-    expect succeed("generate -o pool {workload} --requests 2 --fanout 8")
-      == "Made a pool of 3 volumes, at generation 6.\n"
-    expect succeed("damage pool -o bad --seed 77 --roots --percent 15")
-      == "Destroyed 13 of 49 blocks.\n"
-    stdout = """
-      Scanned 49 blocks: 13 damaged. The superblock is gone.
-      The pool's last commit was generation 6.
-
-      volume  recovered  empty  doubtful  lost
-           0         46     14         0     0
-           1          6      9        16    29
-           2         42     18         0     0
-
-      The new metadata is generation 7, and uses 90 of 150 chunks.
-      Addresses that remain uncertain: 16 doubtful and 29 lost. See losses.txt.
-
-      """
-    expect run_command("repair bad -o fixed") == CommandResult { exit_code: 1, stdout }
-    scene()
-  })
-}
-
-test "a --generation that's well past the labels is refused, and keeps the old result"
-    with scenarios {
-  with_labeled_pool(() => {
-    before = files_in("fixed")
-    expect run_command("repair bad -o fixed --generation 8 --replace")
-      == refusal("--generation is too high, since a label or the superblock has generation 6")
-    expect files_in("fixed") == before
-  })
-}
-
-test "--generation may be one past the labels, or anything higher if they're gone" with scenarios {
-  with_labeled_pool(() => {
-    expect succeed("damage bad -o unlabelled --block 1 --block 4 --block 16")
-      == "Destroyed 4 of 49 blocks.\n"
-    for (pool, damaged, named) in [("bad", 13, 7), ("unlabelled", 15, 60)] {
-      stdout = """
-        Scanned 49 blocks: {damaged} damaged. The superblock is gone.
-        No block of generation {named} survives.
-        So no range is certain, and a later snapshot would be missing altogether.
-
-        volume  recovered  empty  doubtful  lost
-             0          0      0        60     0
-             1          0      0        31    29
-             2          0      0        60     0
-
-        The new metadata is generation {named + 1}, and uses 90 of 150 chunks.
-        Addresses that remain uncertain: 151 doubtful and 29 lost. See losses.txt.
-
-        """
-      expect run_command("repair {pool} -o out{named} --generation {named}")
-        == CommandResult { exit_code: 1, stdout }
-    }
   })
 }

@@ -1,9 +1,11 @@
-// Reads an output folder back, address by address, for the drills of both `repair` and `resolve`.
+// Reads back what `repair` and `resolve` made: an output folder, address by address, and a summary.
 
 import io
 import ./image
 import ./inspect
 import ./model { Verdict }
+import ./repair { Outcome }
+import ./summary
 
 // Reads what was saved. It expects a consistent pool, and reports that list every address once
 // and agree with it. They have to warn exactly if the last commit isn't known.
@@ -59,3 +61,10 @@ pub fn inherited(first: [List<Verdict>]) -> List<List<Verdict>> {
     Verdict { ..verdict, cause: if is_certain { "-" } else { "earlier-repair" } }
   }))
 }
+
+// The lines that come between the summary's first and its table.
+pub fn verdict_lines(outcome: Outcome) -> List<Text> {
+  summary.text(outcome).cut_text("\n\n").0.lines()[1..].map(line => Text(line))
+}
+
+pub const no_certainty = "So no range is certain, and a later snapshot would be missing altogether."

@@ -22,41 +22,6 @@ test "a repair is right, restores all that survives, and has no needless doubt" 
   _ = run_drill(drill)
 }
 
-test "wherever a commit was cut short, naming the one before is as right as any repair" (
-  drill: Drill,
-  cut: Cut,
-) {
-  _ = run_drill(Drill { ..drill, advice: :last_commit }, cut: cut)
-}
-
-test "a cut alone makes nothing doubtful or lost" (drill: Drill, cut: Cut) {
-  only_cut = Drill {
-    ..drill.unharmed(),
-    spares_superblock: drill.spares_superblock,
-    advice: :last_commit,
-  }
-
-  found = run_drill(only_cut, cut: cut)
-  expect found.size >= 2
-  expect found.all(volume => volume.all(verdict => verdict.status is :recovered | :empty))
-}
-
-test "a long history that ends in a cut meets each accident" {
-  set_time_limit(120s)
-  accident = each(Accident.all)
-  cut = each(Cut.all)
-  drill = Drill {
-    ..usual,
-    seed: 3 * Int(accident) + Int(cut),
-    fanout: 5,
-    spares_superblock: cut is :midway,
-    accident,
-    advice: :last_commit,
-  }
-
-  _ = run_drill(drill, cut: cut)
-}
-
 // Generated drills lean toward small pools, so these make sure of long histories.
 test "long histories come to every status" {
   set_time_limit(120s)
