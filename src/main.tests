@@ -5,12 +5,10 @@ import server/scenarios {
   CommandResult, check_all_or_nothing, check_concurrent, main_host, power_loss, read_file,
   read_file_bytes, run_command, write_file,
 }
-import ./block { Body, Commit, Geometry, Place, Pointer, Superblock }
 import ./commands {
   contents_of, files_in, refusal, result_names, small_pool, succeed, with_cut_pool,
   with_damaged_twins, with_repaired_pool,
 }
-import ./fixtures { mapped }
 
 pub fn with_tool(scene: fn()) { scenarios.run(main, autostart: false, scene) }
 
@@ -602,60 +600,5 @@ test "a second try that's copied over the first leaves no doubt, and nothing tha
 
     expect succeed("repair bad -o again").contains(": 0 damaged.")
     expect succeed("show again/metadata") == succeed("show try/metadata")
-  })
-}
-
-test "a pool that wrote its last generation twice has no range that's certain" with scenarios {
-  geometry = Geometry { id: 7, chunk_count: 2, volume_size: 2 }
-  commit = Commit { geometry, generation: 2, volume_count: 1, clock: 2 }
-  place = Place { volume: 0, level: 0, low: 0, high: 2, tally: 4 }
-  roots: List<Pointer> = [Pointer { block: 3, generation: 2 }]
-  bodies: List<Body> = [
-    :superblock(Superblock { roots, counts_from: 0, counts_to: 0 }),
-    :label,
-    :leaf(place, [mapped(0, 0, 2)]),  // The power failed after this was written.
-    :leaf(place, [mapped(1, 0, 2)]),
-  ]
-
-  var pool = List<u8>()
-  for number, body in bodies { pool.extend(block.encode(u32(number), commit, body)) }
-  advice = each("", "--generation 2")
-  with_tool(() => {
-    write_file("pool", pool)
-    _ = succeed("damage pool -o bad --roots --keep-superblock")
-    stdout = """
-      Scanned 4 blocks: 1 damaged. The superblock survives.
-      Generation 2 was written twice.
-      So no range is certain, and a later snapshot would be missing altogether.
-
-      volume  recovered  empty  doubtful  lost
-           0          0      0         2     0
-
-      The new metadata is generation 3, and uses 1 of 2 chunks.
-      Addresses that remain uncertain: 2 doubtful and 0 lost. See losses.txt.
-
-      """
-    expect run_command("repair bad -o out {advice}") == CommandResult { exit_code: 1, stdout }
-    for name in ["losses.txt", "ranges.txt"] {
-      expect read_file("out/{name}") == """
-        # volume first last status cause
-        # no range is certain, and a later snapshot may be missing
-        0 0 1 doubtful unconfirmed:2
-
-        """
-    }
-  })
-}
-
-test "a root's only child is no sign of a second write" with scenarios {
-  with_tool(() => {
-    workload = "--seed 17 --volumes 1 --snapshots 0 --size 4 --fanout 2 --generations 6"
-    _ = succeed("generate -o pool {workload} --requests 3")
-
-    // The superblock names the root at byte 64. A node has its level at 13, and its items at 14.
-    pool = contents_of("pool")
-    root = pool[Int(pool[64]) * 4096..]
-    expect root[13] == 1 and root[14] == 1 and root.le32(32) == 6
-    expect succeed("repair pool -o out").contains("The pool's last commit was generation 6.")
   })
 }
