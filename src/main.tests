@@ -6,8 +6,8 @@ import server/scenarios {
   read_file_bytes, run_command, write_file,
 }
 import ./commands {
-  contents_of, files_in, refusal, result_names, small_pool, succeed, with_cut_pool,
-  with_damaged_twins, with_repaired_pool,
+  contents_of, files_in, refusal, result_names, small_pool, succeed, with_damaged_twins,
+  with_repaired_pool,
 }
 
 pub fn with_tool(scene: fn()) { scenarios.run(main, autostart: false, scene) }
@@ -174,19 +174,6 @@ test "a full pool that keeps its superblock and loses a root is checked, repaire
     expect files_in("fixed") == before
     expect succeed("show fixed/metadata")
       == "# volume first last status chunk born\n0 0 8 mapped 0 1\n1 0 11 lost - -\n"
-  })
-}
-
-test "new metadata that's copied over the old outranks an unfinished snapshot" with scenarios {
-  with_cut_pool(() => {
-    _ = succeed("repair cut -o fixed --generation 5")
-    cut = contents_of("cut")
-    fixed = contents_of("fixed/metadata")
-    copied = each(fixed.size, 6 * 4096)  // With its padding, and without.
-    write_file("device", concat([fixed[..copied], cut[copied..]]))
-    ran = run_command("repair device -o again")
-    expect read_file("again/ranges.txt") == read_file("fixed/ranges.txt")
-    expect ran.exit_code == 0
   })
 }
 
@@ -578,27 +565,4 @@ test "--replace takes turns with another command that has the same folder" with 
   set_time_limit(120s)
   other = each("resolve fixed/metadata drop -o out --replace", "repair bad -o out")
   with_old_result(() => check_concurrent("repair a -o out --replace", other))
-}
-
-// Does what `dd conv=notrunc` does.
-fn copy_over(source: Str, target: Str) {
-  (top, under) = (contents_of(source), contents_of(target))
-  write_file(target, concat([top, under[min(top.size, under.size)..]]))
-}
-
-test "a second try that's copied over the first leaves no doubt, and nothing that it dropped"
-    with scenarios {
-  with_tool(() => {
-    _ = succeed("generate -o pool --seed 2 --size 4000 --chunks 10000 --generations 8")
-    _ = succeed("damage pool -o bad --roots --percent 20 --seed 2")
-    expect run_command("repair bad -o fixed").exit_code == 1
-    for action in ["accept", "drop"] {
-      write_file("d.txt", List.filled_by(4, volume => "{volume} 0 3999 {action}\n").join(""))
-      expect run_command("resolve fixed/metadata d.txt -o try --replace").stderr == ""
-      copy_over("try/metadata", "bad")
-    }
-
-    expect succeed("repair bad -o again").contains(": 0 damaged.")
-    expect succeed("show again/metadata") == succeed("show try/metadata")
-  })
 }

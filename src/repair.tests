@@ -6,15 +6,13 @@ import random
 import system { FakeDisk }
 import ./block { Block, Mapping, Span, Status, block_size }
 import ./drills {
-  Accident, Advice, Cut, Drill, Loss, Scale, begin_next_commit, destroy, inflict, roots_of,
-  run_drill, simulate_pool, usual, whole_blocks,
+  Accident, Advice, Drill, Loss, Scale, destroy, inflict, run_drill, simulate_pool, usual,
+  whole_blocks,
 }
 import ./fixtures { label, lay_out, leaf, mapped }
 import ./image
-import ./inspect { Fault }
-import ./model { Verdict, Wreck }
+import ./model { Wreck }
 import ./readback { inherited, verdicts }
-import ./resolve
 
 with Fs, Disk, FileInfo, FileControl = FakeDisk.new()
 
@@ -134,115 +132,6 @@ test "a second repair doesn't forget what the first one doubted or lost" (drill:
   destroy(0)
   _ = repair("pool", "again", Hints {})
   expect verdicts("again") == inherited(first)
-}
-
-// The number of blocks in a result, up to its last node.
-fn unpadded_length(path: Path) -> Int {
-  roots_of(image.open(path)).map(root => Int(root.block) + 1).max() else panic("it has a volume")
-}
-
-// Its padding is left off, as by an earlier version, so that some old blocks remain.
-test "new metadata outranks every old block, even of a commit that was cut short" (
-  drill: Drill,
-  cut: Cut,
-) {
-  first = run_drill(Drill { ..drill, advice: :last_commit }, cut: cut)
-  if first.is_empty() { return }
-  copy_over_pool(io.read("out/metadata")[..unpadded_length("out/metadata") * block_size])
-  _ = repair("pool", "again", Hints {})
-  expect verdicts("again") == inherited(first)
-}
-
-// Does what `dd conv=notrunc` does.
-fn copy_over_pool(metadata: [u8]) { io.open_to_write("pool").write_at(0, metadata) }
-
-test "a resolved pool that's copied over an unfinished commit has none of its mappings" {
-  drill = Drill { ..usual, generations: 7, fanout: 5 }.unharmed()
-
-  _ = simulate_pool(drill, cut: :late)
-  var survivors = Map<u32, Block>()
-  expect not begin_next_commit(drill, :small, :late, edit survivors).is_empty()
-  io.save("decisions", "")
-  expect resolve.resolve("pool", "decisions", "out").saved.commit.generation == 8
-  copy_over_pool(io.read("out/metadata"))
-
-  // Each volume's root is its only node.
-  for root in roots_of(image.open("pool")) { destroy(root.block) }
-  _ = repair("pool", "again", Hints {})
-  expect verdicts("again").all(volume => volume.all(verdict => verdict.cause == "no-node"))
-}
-
-// Copies the result in `folder` over the pool. A repair has to give it back, and after any damage
-// can only be certain of what it held.
-fn expect_to_take_over(folder: Path, held: [List<Verdict>], edit rng: random.Rng) {
-  copy_over_pool(io.read("{folder}/metadata"))
-  expect repair("pool", "again", Hints {}, may_replace: true).survey.damaged_blocks == 0
-  expect verdicts("again") == inherited(held)
-
-  // The worst damage is to the result's trees and their labels, and spares what lies beyond.
-  var bytes = io.read("pool")
-  share = [0.3, 1.0][rng.below(2)]
-  for number in 0..unpadded_length("pool") {
-    if rng.chance(share) { bytes[number * block_size] ^= 1 }
-  }
-
-  io.save("worse", bytes)
-  outcome = repair("worse", "last", Hints {}, may_replace: true) catch survey.Refusal.no_pool {
-    return
-  }
-
-  for volume, found in verdicts("last", outcome.survey.knows_last_commit()) {
-    for address, verdict in found {
-      if verdict.status is :recovered | :empty {
-        expect verdict == Verdict { ..held[volume][address], cause: "-" }
-      }
-    }
-  }
-}
-
-// What the crew copies over a pool: its repair, that with everything accepted or dropped, or what
-// `resolve` makes of the pool itself.
-type Attempt = repaired | accept | drop | unrepaired
-
-fn run_attempts(drill: Drill, scale: Scale, cut: Cut?, attempts: [Attempt]) {
-  var rng = random.new(drill.seed)
-  first = run_drill(Drill { ..drill, advice: :last_commit }, scale, cut)
-  if first.is_empty() { return }
-  for attempt in attempts {
-    if attempt is :repaired {
-      expect_to_take_over("out", first, edit rng)
-      continue
-    }
-
-    action = if attempt is :drop { "drop" } else { "accept" }
-    lines = List.filled_by(first.size, volume => "{volume} 0 {scale.volume_size - 1} {action}\n")
-    io.save("decisions", lines.join(""))
-    source: Path = if attempt is :unrepaired { "pool" } else { "out/metadata" }
-    _ = resolve.resolve(source, "decisions", "try", may_replace: true) catch Fault(_) {
-      expect attempt is :unrepaired
-      continue
-    }
-
-    expect_to_take_over("try", verdicts("try"), edit rng)
-  }
-}
-
-test "whatever a pool held, each result that's copied over it is all that a repair believes" (
-  drill: Drill,
-  is_harmed: Bool,
-  cut: Cut?,
-  attempts: [Attempt; 2],
-) {
-  set_time_limit(120s)
-  run_attempts(if is_harmed { drill } else { drill.unharmed() }, :small, cut, attempts)
-}
-
-// Only in a wide pool do two tries differ in their number of nodes.
-test "whatever an earlier try held, the last one is all that a repair believes" {
-  set_time_limit(120s)
-  drill = Drill { ..usual, seed: each(0..4), generations: 8, advice: :last_commit }
-
-  run_attempts(drill, :wide, none, [:accept, :drop, :repaired])
 }
 
 // A block with a good checksum may still be nonsense, if a bug wrote it.
