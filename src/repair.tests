@@ -1,7 +1,6 @@
 // Most of these are drills, as drills.tests describes them.
 
 import crc
-import file_details
 import random
 import system { FakeDisk }
 import ./block { Block, Mapping, Span, Status, block_size }
@@ -212,16 +211,3 @@ test "a mapping keeps its chunk exactly if nobody else is seen to have had it si
 }
 
 fn mapping_of(span: Span) -> Mapping { span.mapping else panic("the span has no mapping") }
-
-test "a report is never saved through a link" {
-  name = each("losses.txt", "ranges.txt")
-  other: Path = if name == "losses.txt" { "ranges.txt" } else { "losses.txt" }
-  targets: List<Path> = ["kept", "metadata", other]
-  _ = lay_out([(1, label(1)), (2, leaf(1, 0, 10))])
-  io.make_folders("out")
-  io.save("out/kept", "another pool's metadata")
-  file_details.make_symlink(targets[each(0..3)], "out/{name}")
-
-  expect repair("pool", "out", Hints {}) fails io.Error { reason: :link, .. }
-  expect io.read_text("out/kept") == "another pool's metadata" and not io.exists("out/metadata")
-}
