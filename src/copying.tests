@@ -76,7 +76,6 @@ test "new metadata outranks every old block, even of a commit that was cut short
 test "a resolved pool that's copied over an unfinished commit has none of its mappings"
     with drills {
   drill = Drill { ..usual, generations: 7, fanout: 5 }.unharmed()
-
   _ = simulate_pool(drill, cut: :late)
   var survivors = Map<u32, Block>()
   expect not begin_next_commit(drill, :small, :late, edit survivors).is_empty()
@@ -159,6 +158,5 @@ test "whatever a pool held, each result that's copied over it is all that a repa
 test "whatever an earlier try held, the last one is all that a repair believes" with drills {
   set_time_limit(120s)
   drill = Drill { ..usual, seed: each(0..4), generations: 8, advice: :last_commit }
-
   run_attempts(drill, :wide, none, [:accept, :drop, :repaired])
 }

@@ -3,19 +3,19 @@
 
 import file_details
 import io
-import sim
 import server/scenarios {
   CommandResult, check_all_or_nothing, check_concurrent, main_host, power_loss, read_file,
   run_command, write_file,
 }
+import sim
 import ./commands {
   contents_of, files_in, refusal, result_names, small_pool, succeed, with_damaged_twins,
   with_repaired_pool,
 }
-import ./fixtures { label, lay_out, leaf, superblock }
+import ./drills
+import ./fixtures { label, lay_out, leaf }
 import ./repair
 import ./survey { Hints }
-import ./drills
 
 fn has_metadata(folder: Str) -> CommandResult {
   refusal("\"{folder}/metadata\": it already exists, so choose another folder, or add --replace")

@@ -77,7 +77,6 @@ test "a pool of several windows agrees with the model, in its doubts and its los
   set_time_limit(120s)
   seed = each(0..6)
   drill = Drill { ..usual, seed, accident: if seed < 4 { :nothing } else { :last_nodes } }
-
   found = run_drill(drill, :wide).flat_map(volume => volume)
   doubted = found.filter(verdict => verdict.status is :doubtful)
   chunks = doubted.filter_map(verdict => verdict.mapping?.chunk)

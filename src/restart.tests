@@ -4,13 +4,13 @@ import random
 import server/scenarios { CommandResult, read_file, run_command, write_file }
 import ./block { Block, Body, Child, Commit, Geometry, Place, Pointer, Superblock }
 import ./commands { contents_of, succeed }
+import ./drills
 import ./fixtures { branch, commit_at, lay_out, leaf, mapped, superblock }
 import ./main { with_tool }
 import ./model
 import ./readback { no_certainty, verdict_lines, verdicts }
 import ./repair
 import ./survey { Hints }
-import ./drills
 
 // The superblock names block 9 as the root.
 fn shows_two_writes(nodes: [(u32, Block)]) -> Bool {
