@@ -146,6 +146,8 @@ pub fn Destination.save<E>(
 // Removes all of the old result, or none. A file that can't be removed, as when it's locked, can't
 // be renamed either, and a rename can be undone.
 fn remove_old(folder: io.Folder, may_replace: Bool) {
+  claim if succeeds { are_names_free(may_replace) }
+
   var moved = List<Part>()
   for part in Part.all {
     if part is :metadata and not may_replace { continue }

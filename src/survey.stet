@@ -266,6 +266,14 @@ type Device {
 }
 
 fn read_device(file: Image, hints: Hints) -> Device {
+  claim if succeeds {
+    every _, finds in result.pools {
+      finds.named == hints.generation
+        and finds.generations.newest >= 1
+        and every remains in finds.volumes { remains.is_apart() }
+    }
+  }
+
   var pools = Map<Geometry, Finds>(), blocks = 0, damaged_blocks = 0
   var marked: Geometry? = none
   file.each_block((number, bytes) => {
@@ -279,6 +287,7 @@ fn read_device(file: Image, hints: Hints) -> Device {
       every remains in finds.volumes { remains.lies_before(blocks) }
     }
 
+    prove number == blocks  // Blocks come in order, so no node is in this one yet.
     blocks += 1
     if block.decode(number, bytes) is some(found) {
       geometry = found.commit.geometry
