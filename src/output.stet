@@ -1,7 +1,7 @@
 // Turns findings and reference counts into what a result says: the new metadata, the lines of both
 // reports, and the totals for the summary.
 
-import file_changes { PendingFile }
+import file_changes { PendingFile, Writer }
 import io
 import ./audit { Audit }
 import ./block { Commit, Geometry, Pointer }
@@ -48,6 +48,9 @@ pub fn save<E>(
   claim before PendingFile.commit(_) {
     last Image.length(_) returned blocks and Draft.pad(_, _, blocks) returned _
   }
+
+  // It only makes files through the destination, whose claims say what may be replaced.
+  claim never uses files except [files.read, Destination.save, Writer.add, Writer.rewrite, fill]
 
   length = pool.length()
   var saved = Saved { commit }
@@ -100,7 +103,7 @@ pub fn Output.add_volume<E>(
 }
 
 // Pads the metadata to this many blocks, and gives its writer back.
-fn Output.finish(take self, length: Int) -> file_changes.Writer {
+fn Output.finish(take self, length: Int) -> Writer {
   if not @audit.is_balanced() { panic("the reference counts don't match the mappings") }
   @draft.pad(@saved.commit, length)
   (take @draft).finish(Head { commit: @saved.commit, roots: @roots })
