@@ -45,7 +45,6 @@ superblock.
 ## Other rules
 
 ### Pools
-- The format is the program's own (src/block.stet). It doesn't read Linux's dm-thin metadata.
 - A pool has up to 504 volumes and snapshots, all of one size, and they're never deleted. Addresses,
   chunks, blocks and generations are 32-bit numbers. A snapshot shares its origin's chunks, but has
   its own nodes.
@@ -93,16 +92,15 @@ superblock.
 - A read error, or a write to an input by someone else, stops `repair` or `resolve`. A write is only
   noticed if it changes the file's size or time. So copy a failing disk, or one that's in use, to a
   file first.
-- New metadata is padded to POOL's length, rounded up to a whole block. The padding is valid blocks of
-  the new generation, with labels in their usual places (blocks 1, 4, 16, 64…), so a repair doesn't
-  count it as damaged.
+- The padding rounds POOL's length up to a whole block. It's valid blocks of the new generation, with
+  labels in their usual places, so a repair doesn't count it as damaged.
 - The old files stay until all three new ones are written in full, so the disk needs room for both.
   Then each old one is renamed to `.NAME.replaced~`, metadata first. If one can't be, the others are
   put back. Otherwise files with those three names are removed, and the new ones take their places,
   metadata last. A kill, a power cut or a disk error in those steps may leave no metadata, and reports
   of either run, or none.
-- Even without `--replace`, losses.txt and ranges.txt are replaced if the folder has no metadata. With
-  it or without, a link, a folder, a pipe or a device that has one of the three names is refused.
+- With `--replace` or without, anything but a plain file that has one of the three names is refused,
+  even a pipe or a device.
 - `--replace` also replaces a read-only file, and the new files don't inherit the old ones' owner or
   permissions. Another hard link to an old file keeps the old contents.
 - A run that's refused may leave an empty folder.

@@ -1,5 +1,5 @@
-// Runs the passes of a repair. The last one is here: it reads the chosen leaves again, and writes
-// the new metadata and the reports.
+// Runs the passes of a repair. The last one is here: it reads the chosen leaves again, and adds
+// their findings to the output.
 
 import file_changes
 import io
